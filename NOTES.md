@@ -1,0 +1,20 @@
+# Notes
+
+## Open questions about the spec
+- **When is defeat "certain"?** Under perfect play it is certain before the first bow, and could
+  change hands with each blunder. The caption takes the strict reading: a team is named once no
+  sequence of moves, by either team, lets it win. The perfect-play verdict is in `--report`.
+- **Does a ripple finish before the next turn?** Here it doesn't. A turn is one beat, so several
+  ripples travel at once, and may cross.
+- **Does the bow that locks an arm still count as a bow?** Here it does, and its recipient owes one.
+  A ripple stops only on reaching an arm that is locked, or the end of the line.
+
+## Rules that must always hold
+1. Every owed bow happens, on the very next beat, and a ripple stops only at a locked arm or the
+   line's end.
+2. A bow over a sedan scores one weld for that arm's team, and nothing else scores.
+3. A bow over a gap locks that arm for good, nothing else locks one, and a locked arm never bows.
+4. Every match finishes, and until it does, the team on turn has something that it may do.
+5. The solver's verdicts are exact, and it never plays a move that is worse than another.
+6. The caption never names a team that could still win, and is never late in naming one that can't.
+7. A move that the rules forbid is refused, and no broadcast is written.
