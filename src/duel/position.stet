@@ -1,0 +1,149 @@
+// What happens in one beat. A position holds all that decides the rest of a match but the score.
+import ./hall { Bow, Line, Side, Station, Team, arm_count, bay_at, team_at }
+
+// An arm that is bowed to from both sides owes two bows, and makes both on the same beat.
+pub data Arm { is_locked: Bool = false, owes_left: Bool = false, owes_right: Bool = false }
+
+pub fn Arm.owes(self, side: Side) -> Bool {
+  match side {
+    :left => @owes_left
+    :right => @owes_right
+  }
+}
+
+pub fn Arm.is_free(self) -> Bool { not (@is_locked or @owes_left or @owes_right) }
+
+// What the team on turn does of its own accord. Its owed bows happen either way.
+pub type Move = bow(Bow) | wait
+
+pub table Refusal | message: LogLine {
+  match_over      | "the match is over"
+  cars_gone       | "the cars have run out, so only owed bows remain"
+  wrong_team      | "that arm's team isn't on turn"
+  locked          | "that arm is locked face down"
+  busy            | "that arm already owes a bow"
+  no_recipient    | "there's nobody on that side to bow to"
+  must_bow        | "a team that can bow has to"
+}
+
+pub type Position {
+  pub readonly line: Line,
+  pub readonly turn: Team,
+  pub readonly arms: [Arm; arm_count],
+}
+  // Every debt can be paid on this beat, since its arm is standing and its team is on turn.
+  claim every station in 0..arm_count {
+    if @arms[station].owes_left or @arms[station].owes_right {
+      team_at(station) == @turn and not @arms[station].is_locked
+    }
+  }
+
+pub fn Position.opening(line: Line) -> Position {
+  Position { line, turn: :amber, arms: [Arm {}; arm_count] }
+}
+
+// Bows that are still owed when the last car leaves are made over the empty line.
+pub fn Position.is_over(self) -> Bool {
+  @line.has_run_out() and not @arms.any(arm => arm.owes_left or arm.owes_right)
+}
+
+pub fn Position.is_over_sedan(self, station: Station) -> Bool { @line.has_sedan(bay_at(station)) }
+
+pub fn Position.standing(self, team: Team) -> Int {
+  claim 0 <= result <= arm_count
+
+  var count = 0
+  for station in 0..arm_count {
+    if team_at(station) == team and not @arms[station].is_locked { count += 1 }
+  }
+
+  count
+}
+
+fn Position.bow_refusal(self, bow: Bow) -> Refusal? {
+  if @line.has_run_out() { return :cars_gone }
+  if team_at(bow.station) != @turn { return :wrong_team }
+  if @arms[bow.station].is_locked { return :locked }
+  if not @arms[bow.station].is_free() { return :busy }
+  if bow.recipient() is none { return :no_recipient }
+  none
+}
+
+// Returns why the rules forbid a move, or none if they allow it.
+pub fn Position.refusal(self, move: Move) -> Refusal? {
+  if @is_over() { return :match_over }
+  match move {
+    :bow(bow) => @bow_refusal(bow)
+    :wait => if @can_bow() { :must_bow } else { none }
+  }
+}
+
+fn Position.can_bow(self) -> Bool {
+  for station in 0..arm_count {
+    if @bow_refusal(Bow { station, side: :left }) is none { return true }
+    if @bow_refusal(Bow { station, side: :right }) is none { return true }
+  }
+
+  false
+}
+
+pub fn Position.allows(self, move: Move) -> Bool { @refusal(move) is none }
+
+// Lists the moves that the rules allow, from the left end of the hall to the right.
+pub fn Position.moves(self) -> List<Move> {
+  var moves = List<Move>()
+  for station in 0..arm_count {
+    for side in Side.all {
+      move = Move.bow(Bow { station, side })
+      if @allows(move) { moves.push(move) }
+    }
+  }
+
+  if @allows(:wait) { moves.push(:wait) }
+  moves
+}
+
+// Returns whether this bow happens on this beat, because it's owed or because it's the move.
+pub fn Position.makes(self, move: Move, bow: Bow) -> Bool {
+  @arms[bow.station].owes(bow.side) or move == :bow(bow)
+}
+
+fn Position.bow_count(self, move: Move, station: Station) -> Int {
+  Int(@makes(move, Bow { station, side: :left })) + Int(@makes(move, Bow { station, side: :right }))
+}
+
+// Returns how many welds the team on turn scores on this beat.
+pub fn Position.welds(self, move: Move) -> Int {
+  claim 0 <= result <= 2 * arm_count
+
+  var welds = 0
+  for station in 0..arm_count {
+    if @is_over_sedan(station) { welds += @bow_count(move, station) }
+  }
+
+  welds
+}
+
+// Returns whether the neighbor of a station bows to it, with a bow that travels toward `side`.
+fn Position.is_bowed_to(self, move: Move, station: Station, side: Side) -> Bool {
+  Station.of(station - side.step) is some(neighbor)
+    and @makes(move, Bow { station: neighbor, side })
+}
+
+fn Position.arm_after(self, move: Move, station: Station) -> Arm {
+  is_ruined = @bow_count(move, station) > 0 and not @is_over_sedan(station)
+  if @arms[station].is_locked or is_ruined { return Arm { is_locked: true } }
+  Arm {
+    owes_left: @is_bowed_to(move, station, :left),
+    owes_right: @is_bowed_to(move, station, :right),
+  }
+}
+
+// Makes this beat's bows, and then advances the line.
+pub fn Position.after(self, move: Move) -> Position {
+  require @allows(move)
+
+  var arms = @arms
+  for station in 0..arm_count { arms[station] = @arm_after(move, station) }
+  Position { line: @line.advanced(), turn: @turn.opponent(), arms }
+}
