@@ -1,5 +1,5 @@
 // What happens in one beat. A position holds all that decides the rest of a match but the score.
-import ./hall { Bow, Line, Side, Station, Team, arm_count, bay_at, team_at }
+import ./hall { Bow, Line, Side, Station, Team, arm_count, bay_at, bay_count, team_at }
 
 // An arm that is bowed to from both sides owes two bows, and makes both on the same beat.
 pub data Arm { is_locked: Bool = false, owes_left: Bool = false, owes_right: Bool = false }
@@ -15,6 +15,18 @@ pub fn Arm.is_free(self) -> Bool { not (@is_locked or @owes_left or @owes_right)
 
 // What the team on turn does of its own accord. Its owed bows happen either way.
 pub type Move = bow(Bow) | wait
+
+const all_moves: [Move; 2 * arm_count + 1] = list_all_moves()
+
+fn list_all_moves() -> [Move; 2 * arm_count + 1] {
+  var moves = [Move.wait; 2 * arm_count + 1]
+  for station in 0..arm_count {
+    moves[2 * station] = :bow(Bow { station, side: :left })
+    moves[2 * station + 1] = :bow(Bow { station, side: :right })
+  }
+
+  moves
+}
 
 pub table Refusal | message: LogLine {
   match_over      | "the match is over"
@@ -50,7 +62,7 @@ pub fn Position.is_over(self) -> Bool {
 pub fn Position.is_over_sedan(self, station: Station) -> Bool { @line.has_sedan(bay_at(station)) }
 
 pub fn Position.standing(self, team: Team) -> Int {
-  claim 0 <= result <= arm_count
+  claim 0 <= result <= bay_count
 
   var count = 0
   for station in 0..arm_count {
@@ -91,20 +103,21 @@ pub fn Position.allows(self, move: Move) -> Bool { @refusal(move) is none }
 
 // Lists the moves that the rules allow, from the left end of the hall to the right.
 pub fn Position.moves(self) -> List<Move> {
-  var moves = List<Move>()
-  for station in 0..arm_count {
-    for side in Side.all {
-      move = Move.bow(Bow { station, side })
-      if @allows(move) { moves.push(move) }
-    }
-  }
+  claim every move: Move { result.has(move) == @allows(move) }
+  claim result.is_empty() == @is_over()
 
-  if @allows(:wait) { moves.push(:wait) }
-  moves
+  all_moves.filter(move => @allows(move))
 }
 
 // Returns whether this bow happens on this beat, because it's owed or because it's the move.
 pub fn Position.makes(self, move: Move, bow: Bow) -> Bool {
+  claim result == @bows(move, bow.station, bow.side)
+
+  // No locked arm bows, and no arm bows out of turn.
+  claim if result and @allows(move) {
+    not @arms[bow.station].is_locked and team_at(bow.station) == @turn
+  }
+
   @arms[bow.station].owes(bow.side) or move == :bow(bow)
 }
 
@@ -115,9 +128,12 @@ fn Position.bow_count(self, move: Move, station: Station) -> Int {
 // Returns how many welds the team on turn scores on this beat.
 pub fn Position.welds(self, move: Move) -> Int {
   claim 0 <= result <= 2 * arm_count
+  claim result == @welds_toward(move, :left, arm_count) + @welds_toward(move, :right, arm_count)
 
   var welds = 0
   for station in 0..arm_count {
+    invariant welds == @welds_toward(move, :left, station) + @welds_toward(move, :right, station)
+
     if @is_over_sedan(station) { welds += @bow_count(move, station) }
   }
 
@@ -143,7 +159,74 @@ fn Position.arm_after(self, move: Move, station: Station) -> Arm {
 pub fn Position.after(self, move: Move) -> Position {
   require @allows(move)
 
+  // An arm owes a bow exactly if it was bowed to while standing, and owes it onward.
+  claim every station in 0..arm_count {
+    result.arms[station].owes_right
+      == (not @arms[station].is_locked and station > 0 and @bows(move, station - 1, :right))
+  }
+
+  claim every station in 0..arm_count {
+    result.arms[station].owes_left
+      == (not @arms[station].is_locked
+        and station < arm_count - 1
+        and @bows(move, station + 1, :left))
+  }
+
+  // A lock is for good, and only a bow over a gap causes one.
+  claim every station in 0..arm_count {
+    result.arms[station].is_locked
+      == (@arms[station].is_locked or (@stoops(move, station) and not @line.has_sedan(station / 2)))
+  }
+
+  claim result.line == @line.advanced() and result.turn != @turn
+
+  // Matches always finish.
+  claim result.remaining() < @remaining()
+
   var arms = @arms
-  for station in 0..arm_count { arms[station] = @arm_after(move, station) }
+  for station in 0..arm_count {
+    invariant every done in 0..station { arms[done] == @arm_after(move, done) }
+
+    arms[station] = @arm_after(move, station)
+  }
+
   Position { line: @line.advanced(), turn: @turn.opponent(), arms }
+}
+
+// The rules in the spec's words, for the claims above. Whatever the move, an owed bow happens.
+pub spec fn Position.bows(self, move: Move, station: Station, side: Side) -> Bool {
+  (side == :left and @arms[station].owes_left)
+    or (side == :right and @arms[station].owes_right)
+    or (move is :bow(chosen) and chosen.station == station and chosen.side == side)
+}
+
+pub spec fn Position.stoops(self, move: Move, station: Station) -> Bool {
+  @bows(move, station, :left) or @bows(move, station, :right)
+}
+
+// Counts the bows to one side that the stations below `end` make over sedans.
+pub spec fn Position.welds_toward(self, move: Move, side: Side, end: Int) -> Int {
+  require 0 <= end <= arm_count
+
+  range_list(0, end).count(station => @bows(move, station, side) and @line.has_sedan(station / 2))
+}
+
+// A number that is never negative and falls on every beat. While there are cars, the line's bits
+// shift down. After that no ripple starts, and each of the others nears its end of the hall.
+pub spec fn Position.remaining(self) -> Int {
+  claim result >= 0
+
+  Int(@line.sedans) * (arm_count + 1) + @longest_ripple(arm_count)
+}
+
+// Returns the most bows, up to `limit`, that a ripple has yet to make before it leaves the hall.
+pub spec fn Position.longest_ripple(self, limit: Int) -> Int {
+  require 0 <= limit <= arm_count
+  claim 0 <= result <= limit
+
+  if limit == 0 or @arms[limit - 1].owes_left or @arms[arm_count - limit].owes_right {
+    return limit
+  }
+
+  @longest_ripple(limit - 1)
 }
