@@ -1,0 +1,52 @@
+// A match in progress: a position and its score.
+import ./hall { Line, Team }
+import ./position { Move, Position }
+
+pub type Game {
+  pub readonly position: Position,
+  pub readonly amber_welds: Int,
+  pub readonly cobalt_welds: Int,
+}
+
+pub fn Game.new(line: Line) -> Game {
+  Game { position: Position.opening(line), amber_welds: 0, cobalt_welds: 0 }
+}
+
+pub fn Game.welds(self, team: Team) -> Int {
+  match team {
+    :amber => @amber_welds
+    :cobalt => @cobalt_welds
+  }
+}
+
+// Plays one beat, or fails with a Refusal.
+pub fn Game.play(edit self, move: Move) {
+  claim succeeds == (old @position).allows(move)
+  claim if fails { self == old self }
+  claim if succeeds { @position == (old @position).after(move) }
+
+  // The beat's welds go to the team that bowed.
+  claim if succeeds {
+    every team: Team {
+      @welds(team) - (old self).welds(team)
+        == if team == (old @position).turn { (old @position).welds(move) } else { 0 }
+    }
+  }
+
+  if @position.refusal(move) is some(refusal) { fail refusal }
+  match @position.turn {
+    :amber => @amber_welds += @position.welds(move)
+    :cobalt => @cobalt_welds += @position.welds(move)
+  }
+
+  @position = @position.after(move)
+}
+
+// More welds win, and then more arms standing. If both are level, Amber loses for having started
+// it.
+pub fn Game.winner(self) -> Team? {
+  if not @position.is_over() { return none }
+  amber = (@amber_welds, @position.standing(:amber))
+  cobalt = (@cobalt_welds, @position.standing(:cobalt))
+  if amber > cobalt { :amber } else { :cobalt }
+}
