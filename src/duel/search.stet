@@ -1,0 +1,77 @@
+// An exhaustive search of the rest of a match, which remembers each position that it has valued.
+//
+// A *lead* is how far Amber is ahead, as one number. A weld outweighs any difference in arms
+// standing, so Amber wins a match exactly if its final lead is above zero.
+import ./hall { Team, arm_count }
+import ./position { Move, Position }
+
+pub const weld_worth = 2 * arm_count
+
+// What the two teams are trying to do.
+pub type Style = rivals | both_for(Team)
+
+pub fn Style.raises_lead(self, team: Team) -> Bool {
+  match self {
+    :rivals => team == :amber
+    :both_for(favorite) => favorite == :amber
+  }
+}
+
+// Returns what a move's welds add to the lead.
+pub fn gain(position: Position, move: Move) -> Int {
+  worth = weld_worth * position.welds(move)
+  if position.turn == :amber { worth } else { -worth }
+}
+
+pub fn standing_lead(position: Position) -> Int {
+  position.standing(:amber) - position.standing(:cobalt)
+}
+
+pub type Search { pub readonly style: Style, known: Map<Position, Int> }
+  claim every position, lead in @known { lead == lead_to_come(position, @style) }
+
+pub fn Search.new(style: Style) -> Search { Search { style, known: Map() } }
+
+// Returns what the rest of the match adds to the lead, if both teams play in this search's style.
+pub fn Search.value(edit self, position: Position) -> Int {
+  decreases position.remaining()
+  claim terminates
+  claim result == lead_to_come(position, @style) and @style == old @style
+
+  if position.is_over() { return standing_lead(position) }
+  if @known.get(position) is some(lead) { return lead }
+
+  raises = @style.raises_lead(position.turn)
+  moves = position.moves()
+  var best = 0
+  for tried, move in moves {
+    invariant @style == old @style
+    invariant tried == 0 or best == best_among(position, @style, tried)
+
+    lead = gain(position, move) + @value(position.after(move))
+    if tried == 0 or (raises and lead > best) or (not raises and lead < best) { best = lead }
+  }
+
+  @known[position] = best
+  best
+}
+
+// The plain minimax that the search has to equal.
+pub spec fn lead_to_come(position: Position, style: Style) -> Int {
+  decreases (position.remaining(), 1, 0)
+
+  if position.is_over() { return standing_lead(position) }
+  best_among(position, style, position.moves().size)
+}
+
+// The best lead, for the team on turn, that one of its first `count` moves brings.
+pub spec fn best_among(position: Position, style: Style, count: Int) -> Int {
+  require 1 <= count <= position.moves().size
+  decreases (position.remaining(), 0, count)
+
+  move = position.moves()[count - 1]
+  lead = gain(position, move) + lead_to_come(position.after(move), style)
+  if count == 1 { return lead }
+  others = best_among(position, style, count - 1)
+  if style.raises_lead(position.turn) { max(lead, others) } else { min(lead, others) }
+}
