@@ -45,8 +45,19 @@ pub fn Game.play(edit self, move: Move) {
 // More welds win, and then more arms standing. If both are level, Amber loses for having started
 // it.
 pub fn Game.winner(self) -> Team? {
+  claim every team: Team {
+    (result == team)
+      == (@position.is_over() and is_ahead(team, @position, @amber_welds - @cobalt_welds))
+  }
+
   if not @position.is_over() { return none }
   amber = (@amber_welds, @position.standing(:amber))
   cobalt = (@cobalt_welds, @position.standing(:cobalt))
   if amber > cobalt { :amber } else { :cobalt }
+}
+
+// Whether a team would win if the match ended here, with Amber `margin` welds ahead.
+pub spec fn is_ahead(team: Team, position: Position, margin: Int) -> Bool {
+  (team == :amber)
+    == (margin > 0 or (margin == 0 and position.standing(:amber) > position.standing(:cobalt)))
 }

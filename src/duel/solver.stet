@@ -1,0 +1,134 @@
+// Exact verdicts on a match, and the moves that perfect play allows.
+import ./game { Game, is_ahead }
+import ./hall { Team }
+import ./position { Move, Position }
+import ./search { Search, Style, gain, lead_to_come, weld_worth }
+
+part proofs/solver
+
+pub data Verdict {
+  // The winner if both teams play perfectly from here, and by how many welds. 0 is a tie-break.
+  favorite: Team,
+  margin: Int,
+
+  // The team that can't win any more, even with its opponent's help.
+  doomed: Team?,
+}
+
+// One Solver serves any number of matches, and gets quicker as it learns their positions.
+pub type Solver { rivals: Search, for_amber: Search, for_cobalt: Search }
+  claim @rivals.style == :rivals
+  claim @for_amber.style == :both_for(:amber) and @for_cobalt.style == :both_for(:cobalt)
+
+pub fn Solver.new() -> Solver {
+  Solver {
+    rivals: Search.new(:rivals),
+    for_amber: Search.new(:both_for(:amber)),
+    for_cobalt: Search.new(:both_for(:cobalt)),
+  }
+}
+
+fn leader(lead: Int) -> Team {
+  if lead > 0 { :amber } else { :cobalt }
+}
+
+pub fn Solver.verdict(edit self, game: Game) -> Verdict {
+  claim every team: Team {
+    (result.favorite == team)
+      == can_force_win(team, game.position, game.amber_welds - game.cobalt_welds)
+  }
+
+  claim every team: Team {
+    (result.doomed == team)
+      == not can_win(team, game.position, game.amber_welds - game.cobalt_welds)
+  }
+
+  proof favorite_by_lead(game.position, game.amber_welds - game.cobalt_welds)
+  proof hope_by_lead(game.position, game.amber_welds - game.cobalt_welds)
+  proof help_never_hurts(game.position)
+
+  banked = weld_worth * (game.amber_welds - game.cobalt_welds)
+  lead = banked + @rivals.value(game.position)
+  highest = banked + @for_amber.value(game.position)
+  lowest = banked + @for_cobalt.value(game.position)
+  Verdict {
+    favorite: leader(lead),
+    margin: (lead.abs() + weld_worth / 2) / weld_worth,  // Rounding drops the arms standing.
+    doomed: if leader(highest) == leader(lowest) { leader(lead).opponent() } else { none },
+  }
+}
+
+// Lists the moves that do best against perfect play: by welds first, and then by arms standing.
+pub fn Solver.best_moves(edit self, position: Position) -> List<Move> {
+  claim result.is_empty() == position.is_over()
+  claim every move in result { is_best(position, move) }
+
+  proof best_of_moves(position, :rivals)
+  best = @rivals.value(position)
+  var best_moves = List<Move>()
+  for tried, move in position.moves() {
+    invariant @rivals.style == :rivals
+    invariant every found in best_moves {
+      position.allows(found) and lead_by(position, :rivals, found) == best
+    }
+
+    invariant if best_moves.is_empty() {
+      every i in 0..tried { lead_by(position, :rivals, position.moves()[i]) != best }
+    }
+
+    if gain(position, move) + @rivals.value(position.after(move)) == best { best_moves.push(move) }
+  }
+
+  best_moves
+}
+
+// Whether any sequence of moves, by both teams, ends in a win for this one.
+pub spec fn can_win(team: Team, position: Position, margin: Int) -> Bool {
+  decreases position.remaining()
+
+  if position.is_over() { return is_ahead(team, position, margin) }
+  any move in position.moves() {
+    can_win(team, position.after(move), margin_after(position, margin, move))
+  }
+}
+
+// Whether a team can win whatever its opponent does.
+pub spec fn can_force_win(team: Team, position: Position, margin: Int) -> Bool {
+  decreases position.remaining()
+
+  if position.is_over() { return is_ahead(team, position, margin) }
+  if position.turn == team {
+    any move in position.moves() {
+      can_force_win(team, position.after(move), margin_after(position, margin, move))
+    }
+  } else {
+    every move in position.moves() {
+      can_force_win(team, position.after(move), margin_after(position, margin, move))
+    }
+  }
+}
+
+pub spec fn margin_after(position: Position, margin: Int, move: Move) -> Int {
+  if position.turn == :amber {
+    margin + position.welds(move)
+  } else {
+    margin - position.welds(move)
+  }
+}
+
+// Whether a move is allowed, and no other does better for the team on turn.
+pub spec fn is_best(position: Position, move: Move) -> Bool {
+  position.allows(move) and every other in position.moves() {
+    if position.turn == :amber {
+      lead_by(position, :rivals, move) >= lead_by(position, :rivals, other)
+    } else {
+      lead_by(position, :rivals, move) <= lead_by(position, :rivals, other)
+    }
+  }
+}
+
+pub spec fn lead_by(position: Position, style: Style, move: Move) -> Int {
+  require position.allows(move)
+
+  gain(position, move) + lead_to_come(position.after(move), style)
+}
