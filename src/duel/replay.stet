@@ -1,0 +1,107 @@
+// Plays a whole match from a list of orders, and keeps a record of every beat.
+import ./game { Game }
+import ./hall { Bow, Line, Side, Station, Team, arm_count }
+import ./position { Move, Position, Refusal }
+import ./solver { Solver, Verdict, is_best }
+
+// What a team is told to do on a turn when it has a bow to choose.
+pub type Order = bow(Bow) | best
+
+// `number` is the order's place in the list, from 1.
+pub data RefusedOrder { number: Int, refusal: Refusal }
+
+// `verdict` is on the game as it stands after the beat.
+pub data Beat { before: Position, move: Move, after: Game, verdict: Verdict }
+
+pub type Replay {
+  pub readonly opening: Game,
+  pub readonly opening_verdict: Verdict,
+  pub readonly beats: List<Beat>,
+}
+
+// A team with no bow to choose waits, and uses up no order. When the orders run out, the solver
+// plays both teams to the end.
+pub fn Replay.play(line: Line, orders: [Order]) -> Replay {
+  var game = Game.new(line), solver = Solver.new(), beats = List<Beat>(), used = 0
+  opening_verdict = solver.verdict(game)
+  while not game.position.is_over() {
+    before = game.position
+    var move = Move.wait
+    if not before.allows(:wait) {
+      move = match orders.get(used) else :best {
+        :bow(bow) => :bow(bow)
+        :best => solver_move(edit solver, before)
+      }
+
+      used += 1
+    }
+
+    game.play(move) catch refusal { fail RefusedOrder { number: used, refusal } }
+    beats.push(Beat { before, move, after: game, verdict: solver.verdict(game) })
+  }
+
+  if used < orders.size { fail RefusedOrder { number: used + 1, refusal: :match_over } }
+  Replay { opening: Game.new(line), opening_verdict, beats }
+}
+
+// Of equally good moves, the solver takes the one that inconveniences the most arms.
+fn solver_move(edit solver: Solver, position: Position) -> Move {
+  require not position.is_over()
+  claim is_best(position, result)
+
+  solver.best_moves(position).max_by(move => reach(position, move))
+    else panic("a match that isn't over has a move")
+}
+
+// Counts the standing arms in a row that a move's ripple is heading for.
+fn reach(position: Position, move: Move) -> Int {
+  :bow(first) = move else return 0
+  var bow = first, count = 0
+  while bow.recipient() is some(station) and not position.arms[station].is_locked {
+    bow.station = station
+    count += 1
+  }
+
+  count
+}
+
+// Lists the bows of a beat, chosen and owed, from the left end of the hall to the right.
+pub fn Beat.bows(self) -> List<Bow> {
+  var bows = List<Bow>()
+  for station in 0..arm_count {
+    for side in Side.all {
+      if @before.makes(@move, Bow { station, side }) { bows.push(Bow { station, side }) }
+    }
+  }
+
+  bows
+}
+
+pub fn Beat.locks(self, station: Station) -> Bool {
+  @after.position.arms[station].is_locked and not @before.arms[station].is_locked
+}
+
+// Returns how many beats ago the ripple began that a bow on this beat belongs to.
+pub fn Replay.ripple_age(self, beat: Int, bow: Bow) -> Int {
+  var age = 0, earlier = bow
+  while @beats[beat - age].move != :bow(earlier) {
+    earlier.station -= bow.side.step
+    age += 1
+  }
+
+  age
+}
+
+pub fn Replay.ending(self) -> Game { @beats.last()?.after else @opening }
+
+// The team that lost, and how many beats had been played when that became certain.
+pub data Defeat { loser: Team, beats_played: Int }
+
+pub fn Replay.defeat(self) -> Defeat {
+  if @opening_verdict.doomed is some(loser) { return Defeat { loser, beats_played: 0 } }
+  for index, beat in @beats {
+    if beat.verdict.doomed is some(loser) { return Defeat { loser, beats_played: index + 1 } }
+  }
+
+  panic("a finished match has a loser")
+}

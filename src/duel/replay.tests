@@ -1,0 +1,41 @@
+fn left(station: Station) -> Order { :bow(Bow { station, side: :left }) }
+
+fn right(station: Station) -> Order { :bow(Bow { station, side: :right }) }
+
+test "orders are played in turn, and the solver finishes the match" {
+  replay = Replay.play(Line.parse("SSSSSS"), [right(2), :best, right(0)])
+  expect replay.beats[0].bows() == [Bow { station: 2, side: :right }]
+  expect replay.beats[2].move == :bow(Bow { station: 0, side: :right })
+  expect replay.ending().position.is_over()
+}
+
+test "a forbidden order is refused by its number" {
+  expect Replay.play(Line.parse("SSSSSS"), [right(2), left(3)]) fails RefusedOrder {
+    number: 2,
+    refusal: :busy,
+  }
+
+  expect Replay.play(Line.parse("S"), [right(0), left(5)]) fails RefusedOrder {
+    number: 2,
+    refusal: :match_over,
+  }
+}
+
+test "one nod ruins somebody five beats later" {
+  replay = Replay.play(Line.parse("SSSSSS.SSS"), [left(8)])
+  ruined = Bow { station: 3, side: :left }
+  expect replay.beats[5].bows().has(ruined) and replay.beats[5].locks(3)
+  expect replay.ripple_age(5, ruined) == 5
+}
+
+type ShortLine = Int where 1 <= it < 256
+
+test "the team that is named stays doomed, and loses" (sedans: ShortLine) {
+  replay = Replay.play(Line { sedans: u64(sedans) }, [])
+  defeat = replay.defeat()
+  expect replay.ending().winner() == defeat.loser.opponent()
+  expect replay.opening_verdict.favorite == defeat.loser.opponent()
+  for index, beat in replay.beats {
+    expect (beat.verdict.doomed == defeat.loser) == (index + 1 >= defeat.beats_played)
+  }
+}
