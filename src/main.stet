@@ -1,22 +1,24 @@
-// nightshift [--line PATTERN] [--out FILE] [MOVE...]
+// nightshift [--line PATTERN] [--report] [--out FILE] [MOVE...]
 import cli
 import io
 import system
+import ./broadcast/broadcast { broadcast }
 import ./duel/hall { Line }
 import ./duel/replay { Order, Replay }
 import ./notation
-import ./report
+import ./report { report }
 
 const default_line = "SSSSSS.SSSS.SSS.SSS"
 
-// Plays a duel of compulsory politeness between welding robots, and reports on it.
+// Plays a duel of compulsory politeness between welding robots, and writes it as an animated SVG.
 //
 // A MOVE is 3-4, in which arm 3 bows to arm 4, or best, which leaves that turn to the solver.
 // Amber has the odd arms and goes first. When the moves run out, the solver plays both teams.
 data Options {
   moves: List<Text>,
   line: Text = default_line,  // the line from its front: S for a sedan, a period for a gap
-  out: cli.File?,             // save to FILE instead of printing
+  report: Bool,  // write the beats and the solver's verdicts as text, instead of the SVG
+  out: cli.File?,  // save to FILE instead of printing
 }
 
 Options is cli.Cli {
@@ -49,7 +51,7 @@ fn main() -> u8 {
     return io.report(2, "nightshift: {system.unquoted_line(e.message)}")
   }
 
-  output = report.report(replay)
+  output = if options.report { report(replay) } else { broadcast(replay) }
   io.save_or_print(options.out?.path(), add => add(output)) catch e {
     return io.report(1, "nightshift: {e}")
   }

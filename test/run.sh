@@ -3,4 +3,4 @@
 set -eu
 
 "$PROGRAM" --help | grep -q usage
-"$PROGRAM" | grep -q 'defeat was certain'
+"$PROGRAM" --report | grep -q "defeat was certain"

@@ -1,0 +1,34 @@
+// A match as one animated SVG, which needs no script and starts again when it ends.
+import markup
+import /src/duel/hall { Team, arm_count, team_at }
+import /src/duel/replay { Replay }
+import ./arms
+import ./conveyor { conveyor }
+import ./schedule { Schedule }
+
+const art: Html = embed "art.svg"
+
+pub fn broadcast(replay: Replay) -> Text {
+  schedule = Schedule.of(replay)
+  picture: Html = """
+    <svg xmlns="http://www.w3.org/2000/svg" viewBox="0 0 1280 720" font-family="Helvetica, Arial, sans-serif" text-anchor="middle">
+    <title>The Night Shift Bows Back</title>
+    {art}
+    <use href="#plant"/>
+    {conveyor(replay, schedule)}
+    {team_arms(replay, schedule, :amber)}
+    {team_arms(replay, schedule, :cobalt)}
+    </svg>
+
+    """
+  picture.xml()
+}
+
+fn team_arms(replay: Replay, schedule: Schedule, team: Team) -> List<Html> {
+  var drawn = List<Html>()
+  for station in 0..arm_count {
+    if team_at(station) == team { drawn.push(arms.arm(replay, schedule, station)) }
+  }
+
+  drawn
+}

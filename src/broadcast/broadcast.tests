@@ -1,0 +1,55 @@
+// These tests read the finished SVG, as a viewer would.
+import /src/duel/hall { Line }
+import ./layout { arm_points, bay_width }
+import ./track
+
+// Gaps are frequent, so that these matches are quick to solve and have many locks.
+type ShortLine = Int where 1 <= it < 1024
+
+fn solved(sedans: Int) -> Replay { Replay.play(Line { sedans: u64(sedans) }, []) }
+
+fn after(svg: Str, mark: Str) -> Str { svg.cut_text(mark).1 else panic("the SVG has no {mark}") }
+
+fn list_in(svg: Str, attribute: Str) -> List<Text> {
+  after(svg, " {attribute}=\"").cut('"').0.split(';').map(item => "{item}")
+}
+
+// Returns the last keyframe that the first animation in `svg` has reached, just after a time.
+fn value_at(svg: Str, time: Int) -> Text {
+  length = after(svg, " dur=\"").cut('m').0.to_float() else panic("no duration")
+  reached = list_in(svg, "keyTimes")
+    .count(key => (key.to_float() else panic("no time")) * length <= F64(time) + 0.5)
+  list_in(svg, "values")[reached - 1]
+}
+
+test "each arm is drawn bowing when it bows, and face down once it's locked" (sedans: ShortLine) {
+  replay = solved(sedans)
+  svg = broadcast(replay)
+  cues = Schedule.of(replay).cues
+  for station in 0..arm_count {
+    arm = after(svg, "id=\"arm{station}\"")
+    for index, beat in replay.beats {
+      for side in hall.Side.all {
+        bowing = track.spaced(arm_points(station, :bowing, side))
+        is_drawn =
+          [cues[index].contact, cues[index].rise].any(time => value_at(arm, time) == bowing)
+        expect is_drawn == beat.before.makes(beat.move, hall.Bow { station, side })
+      }
+
+      is_down = hall.Side.all.any(
+        side => value_at(arm, cues[index].end)
+          == track.spaced(arm_points(station, :face_down, side))
+      )
+      expect is_down == beat.after.position.arms[station].is_locked
+    }
+  }
+}
+
+test "the line has all of its sedans, and moves one bay between bows" (sedans: ShortLine) {
+  replay = solved(sedans)
+  svg = broadcast(replay)
+  expect svg.count("#sedan") == replay.opening.position.line.sedan_count()
+  for index, cue in Schedule.of(replay).cues {
+    expect value_at(after(svg, "id=\"line\""), cue.contact) == "{-bay_width * index} 0"
+  }
+}
