@@ -4,6 +4,7 @@ import /src/duel/hall { Team, arm_count, team_at }
 import /src/duel/replay { Replay }
 import ./arms
 import ./conveyor { conveyor }
+import ./effects
 import ./schedule { Schedule }
 
 const art: Html = embed "art.svg"
@@ -18,6 +19,8 @@ pub fn broadcast(replay: Replay) -> Text {
     {conveyor(replay, schedule)}
     {team_arms(replay, schedule, :amber)}
     {team_arms(replay, schedule, :cobalt)}
+    {effects.flashes(replay, schedule)}
+    {effects.debts(replay, schedule)}
     </svg>
 
     """

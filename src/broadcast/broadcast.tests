@@ -53,3 +53,24 @@ test "the line has all of its sedans, and moves one bay between bows" (sedans: S
     expect value_at(after(svg, "id=\"line\""), cue.contact) == "{-bay_width * index} 0"
   }
 }
+
+test "sparks fly for each weld, and for nothing else" (sedans: ShortLine) {
+  replay = solved(sedans)
+  svg = broadcast(replay)
+  for index, cue in Schedule.of(replay).cues {
+    var showers = 0
+    for station in 0..arm_count {
+      for side in 0..2 {
+        sparks = after(svg, "id=\"sparks{station}-{side}\"")
+        if [cue.contact, cue.rise].any(time => value_at(sparks, time) == "1") { showers += 1 }
+      }
+    }
+
+    expect showers == replay.beats[index].before.welds(replay.beats[index].move)
+  }
+}
+
+test "an arrow passes from each bow to its recipient" {
+  // The one bow on this line travels the length of the hall, and its last goes to the wall.
+  expect broadcast(solved(1)).count("#debt") == arm_count - 1
+}

@@ -2,6 +2,7 @@
 import markup
 import /src/duel/hall { max_line_length }
 import /src/duel/replay { Replay }
+import ./effects
 import ./layout { bay_width, belt_y, slot_x }
 import ./schedule { Schedule }
 import ./track { Track }
@@ -27,6 +28,7 @@ pub fn conveyor(replay: Replay, schedule: Schedule) -> Html {
     <g id="line">{travel.animation(schedule.length)}
     <rect y="{belt_y}" width="{belt_length}" height="18" fill="url(#belt)"/>
     {sedans}
+    {effects.weld_marks(replay, schedule)}
     </g>
 
     """

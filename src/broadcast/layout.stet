@@ -31,7 +31,7 @@ pub type Pose = upright | bowing | face_down
 // An arm's shoulder, elbow, wrist and head, as offsets from its base when it faces right.
 table joints(team: Team, pose: Pose) -> [(Int, Int); 4] {
   :amber  | :upright   => [(0, -26), (-16, -86), (2, -140), (20, -143)]
-  :amber  | :bowing    => [(0, -26), (40, -66), (50, 14), (43, 36)]
+  :amber  | :bowing    => [(0, -26), (40, -60), (50, 28), (43, 50)]
   :amber  | :face_down => [(0, -26), (24, -72), (54, -50), (56, -30)]
   :cobalt | :upright   => [(0, -26), (-14, -104), (2, -176), (20, -179)]
   :cobalt | :bowing    => [(0, -26), (-30, -92), (18, -140), (26, -122)]
@@ -47,4 +47,26 @@ pub fn arm_points(station: Station, pose: Pose, facing: Side) -> List<Int> {
   }
 
   points
+}
+
+// Where the torch meets the sedan in the bowing pose.
+pub fn torch_tip(bow: Bow) -> Point {
+  (x, y) = match team_at(bow.station) {
+    :amber => (33, 81)
+    :cobalt => (37, -96)
+  }
+
+  foot = base(bow.station)
+  Point { x: foot.x + x * bow.side.step, y: foot.y + y }
+}
+
+// Where the arrow hangs for a bow that is owed: above the arm's head, on that bow's side.
+pub fn debt_perch(bow: Bow) -> Point {
+  foot = base(bow.station)
+  height = match team_at(bow.station) {
+    :amber => 180
+    :cobalt => 216
+  }
+
+  Point { x: foot.x + 16 * bow.side.step, y: foot.y - height }
 }

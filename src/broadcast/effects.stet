@@ -1,0 +1,94 @@
+// What shows the consequences of a bow: sparks, a mark on the sedan, and the debt that it passes
+// on.
+import markup
+import /src/duel/hall { Bow, Side, arm_count, bay_at, team_at }
+import /src/duel/replay { Beat, Replay }
+import ./arms
+import ./layout { bay_width, color, debt_perch, torch_tip }
+import ./schedule { Cue, Schedule }
+import ./track { Millis, Track, shown }
+
+// When a bow's torch is down. An arm that makes two bows splits the time between them.
+fn torch_time(beat: Beat, cue: Cue, bow: Bow) -> (Millis, Millis) {
+  if beat.bows().count(other => other.station == bow.station) == 1 {
+    return (cue.contact, cue.rise)
+  }
+
+  (swing_start, swing_end) = arms.swing(cue)
+  match bow.side {
+    :left => (cue.contact, swing_start)
+    :right => (swing_end, cue.rise)
+  }
+}
+
+// A bow over a sedan throws sparks, and one over a gap only lights a warning.
+pub fn flashes(replay: Replay, schedule: Schedule) -> List<Html> {
+  var flashes = List<Html>()
+  for station in 0..arm_count {
+    for side in Side.all {
+      flashes.push(flashes_of(replay, schedule, Bow { station, side }))
+    }
+  }
+
+  flashes
+}
+
+// One shower serves every repeat of a bow, since a viewer animates even those that are hidden.
+fn flashes_of(replay: Replay, schedule: Schedule, bow: Bow) -> Html {
+  var sparks = Track(:opacity, [0]), fault = Track(:opacity, [0])
+  for index, beat in replay.beats {
+    if not beat.before.makes(beat.move, bow) { continue }
+    (start, end) = torch_time(beat, schedule.cues[index], bow)
+    edit flash = if beat.before.is_over_sedan(bow.station) { sparks } else { fault }
+    flash.jump(start, [1])
+    flash.glide(end, end + 120, [0])
+  }
+
+  tip = torch_tip(bow)
+  """
+    <g transform="translate({tip.x} {tip.y})">
+    <use id="sparks{bow.station}-{Int(bow.side)}" href="#sparks" opacity="0">{sparks.animation(schedule.length)}</use>
+    <use href="#fault" opacity="0">{fault.animation(schedule.length)}</use>
+    </g>
+
+    """
+}
+
+// The welds stay on their sedans, so these go inside the moving line.
+pub fn weld_marks(replay: Replay, schedule: Schedule) -> List<Html> {
+  var marks = List<Html>()
+  for index, beat in replay.beats {
+    for bow in beat.bows().filter(bow => beat.before.is_over_sedan(bow.station)) {
+      // Each bay leaves its mark in a slightly different place, so that a seam builds up.
+      tip = torch_tip(bow)
+      x = tip.x + index * bay_width + 5 * (bay_at(bow.station) - 2)
+      mark: Html = "<circle cx='{x}' cy='{tip.y}' r='3.2' fill='{color(team_at(bow.station))}'/>"
+      (start, _) = torch_time(beat, schedule.cues[index], bow)
+      marks.push(shown(mark, start, schedule.length, schedule.length))
+    }
+  }
+
+  marks
+}
+
+// Each bow sends an arrow to its recipient, where it hangs until the debt is paid.
+pub fn debts(replay: Replay, schedule: Schedule) -> List<Html> {
+  var arrows = List<Html>()
+  for index, beat in replay.beats {
+    cue = schedule.cues[index]
+    for bow in beat.bows() {
+      station = bow.recipient() else continue
+      (from, to) = (torch_tip(bow), debt_perch(Bow { station, side: bow.side }))
+      var flight = Track(:translate, [from.x, from.y])
+      flight.glide(cue.rise, cue.end - 300, [to.x, to.y])
+      arrow: Html = """
+        <g>{flight.animation(schedule.length)}<use href="#debt" transform="scale({bow.side.step} 1)"/></g>
+        """
+      is_owed = beat.after.position.arms[station].owes(bow.side)
+      end = if is_owed { schedule.cues[index + 1].contact } else { cue.end }
+      arrows.push(shown(arrow, cue.rise, end, schedule.length, fade: 250))
+    }
+  }
+
+  arrows
+}
