@@ -6,6 +6,7 @@ import ./arms
 import ./conveyor { conveyor }
 import ./effects
 import ./schedule { Schedule }
+import ./score_bar { score_bar }
 
 const art: Html = embed "art.svg"
 
@@ -21,6 +22,7 @@ pub fn broadcast(replay: Replay) -> Text {
     {team_arms(replay, schedule, :cobalt)}
     {effects.flashes(replay, schedule)}
     {effects.debts(replay, schedule)}
+    {score_bar(replay, schedule)}
     </svg>
 
     """

@@ -74,3 +74,25 @@ test "an arrow passes from each bow to its recipient" {
   // The one bow on this line travels the length of the hall, and its last goes to the wall.
   expect broadcast(solved(1)).count("#debt") == arm_count - 1
 }
+
+// Returns the words of each timed text in `svg` that can be seen at a time.
+fn texts_at(svg: Str, time: Int) -> List<Text> {
+  groups = svg.split_text("<g opacity=\"0\">").list()
+  groups[1..]
+    .filter(group => value_at(group, time) == "1" and group.cut_text("</g>").0.contains("<text"))
+    .map(group => "{after(after(group, "<text"), ">").cut('<').0}")
+}
+
+test "the score bar shows the score, from the moment the torches land" (sedans: ShortLine) {
+  replay = solved(sedans)
+  svg = broadcast(replay)
+  for team in Team.all {
+    digits = after(svg, "id=\"score{Int(team)}\"").cut('\n').0
+    var score = 0
+    for index, cue in Schedule.of(replay).cues {
+      expect texts_at(digits, cue.contact - 10) == ["{score}"]
+      score = replay.beats[index].after.welds(team)
+      expect texts_at(digits, cue.contact) == ["{score}"]
+    }
+  }
+}
