@@ -5,6 +5,7 @@
 <radialGradient id="glow1"><stop stop-color="#5b9dff" stop-opacity=".4"/><stop offset="1" stop-color="#5b9dff" stop-opacity="0"/></radialGradient>
 <radialGradient id="arc-glow"><stop stop-color="#fff"/><stop offset=".07" stop-color="#e9f1ff" stop-opacity=".85"/><stop offset=".25" stop-color="#ffe3a1" stop-opacity=".25"/><stop offset="1" stop-color="#ffd27a" stop-opacity="0"/></radialGradient>
 <radialGradient id="fault-glow"><stop stop-color="#ff3b3b" stop-opacity=".65"/><stop offset="1" stop-color="#ff3b3b" stop-opacity="0"/></radialGradient>
+<linearGradient id="caption-shade" x2="0" y2="1"><stop stop-color="#04060a" stop-opacity="0"/><stop offset=".35" stop-color="#04060a" stop-opacity=".88"/></linearGradient>
 <linearGradient id="floor" x2="0" y2="1"><stop stop-color="#141a25"/><stop offset="1" stop-color="#06080d"/></linearGradient>
 <linearGradient id="sheen" x2="0" y2="1"><stop stop-color="#cfe0ff" stop-opacity=".2"/><stop offset=".45" stop-opacity=".1"/><stop offset="1" stop-opacity=".65"/></linearGradient>
 

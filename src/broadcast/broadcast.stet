@@ -3,6 +3,7 @@ import markup
 import /src/duel/hall { Team, arm_count, team_at }
 import /src/duel/replay { Replay }
 import ./arms
+import ./captions { captions }
 import ./conveyor { conveyor }
 import ./effects
 import ./schedule { Schedule }
@@ -23,6 +24,7 @@ pub fn broadcast(replay: Replay) -> Text {
     {effects.flashes(replay, schedule)}
     {effects.debts(replay, schedule)}
     {score_bar(replay, schedule)}
+    {captions(replay, schedule)}
     </svg>
 
     """

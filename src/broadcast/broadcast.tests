@@ -96,3 +96,15 @@ test "the score bar shows the score, from the moment the torches land" (sedans: 
     }
   }
 }
+
+test "the caption names the loser the moment that it's doomed, and not before" (sedans: ShortLine) {
+  replay = solved(sedans)
+  notice = after(broadcast(replay), "id=\"defeat\"").cut('\n').0
+  var doomed = replay.opening_verdict.doomed
+  for index, cue in Schedule.of(replay).cues {
+    expect texts_at(notice, cue.contact - 10).first()
+      == doomed.map(team => "{team.title} has lost.")
+    doomed = replay.beats[index].verdict.doomed
+    expect texts_at(notice, cue.contact).first() == doomed.map(team => "{team.title} has lost.")
+  }
+}

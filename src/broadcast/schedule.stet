@@ -12,29 +12,32 @@ pub data Cue {
 }
 
 // There is a cue for each beat of the replay.
-pub data Schedule { cues: List<Cue>, length: Millis }
+pub data Schedule { cues: List<Cue>, final_whistle: Millis, length: Millis }
 
 const lead_in = 1500
 const lead_out = 4000
+const respectful_pause = 800  // An arm takes this much longer to sink than to rise.
 
 pub fn Schedule.of(replay: Replay) -> Schedule {
   var cues = List<Cue>(), now = lead_in
   for beat in replay.beats {
-    cue = if beat.bows().is_empty() { idle_cue(now) } else { bowing_cue(now) }
+    is_ruinous = beat.bows().any(bow => beat.locks(bow.station))
+    pause = if is_ruinous { respectful_pause } else { 0 }
+    cue = if beat.bows().is_empty() { idle_cue(now) } else { bowing_cue(now, pause) }
     cues.push(cue)
     now = cue.end
   }
 
-  Schedule { cues, length: now + lead_out }
+  Schedule { cues, final_whistle: now, length: now + lead_out }
 }
 
-fn bowing_cue(start: Millis) -> Cue {
+fn bowing_cue(start: Millis, pause: Millis) -> Cue {
   Cue {
     stoop: start,
     contact: start + 550,
     rise: start + 1350,
-    advance: start + 1750,
-    end: start + 2450,
+    advance: start + 1750 + pause,
+    end: start + 2450 + pause,
   }
 }
 
