@@ -1,6 +1,7 @@
 <svg xmlns="http://www.w3.org/2000/svg">
 <!-- Shapes that every broadcast shares. In an id, 0 is Amber and 1 is Cobalt. -->
 <defs>
+<clipPath id="frame"><rect width="1280" height="720"/></clipPath>
 <radialGradient id="glow0"><stop stop-color="#ffb13b" stop-opacity=".4"/><stop offset="1" stop-color="#ffb13b" stop-opacity="0"/></radialGradient>
 <radialGradient id="glow1"><stop stop-color="#5b9dff" stop-opacity=".4"/><stop offset="1" stop-color="#5b9dff" stop-opacity="0"/></radialGradient>
 <radialGradient id="arc-glow"><stop stop-color="#fff"/><stop offset=".07" stop-color="#e9f1ff" stop-opacity=".85"/><stop offset=".25" stop-color="#ffe3a1" stop-opacity=".25"/><stop offset="1" stop-color="#ffd27a" stop-opacity="0"/></radialGradient>
@@ -17,7 +18,6 @@
 </pattern>
 
 <g id="plant">
-  <rect width="1280" height="720" fill="#080b11"/>
   <rect y="215" width="1280" height="112" fill="#0c1018"/>
   <path d="M0 215h1280M0 240h1280" stroke="#171e2b" stroke-width="3"/>
   <rect y="326" width="1280" height="28" fill="#171e2b"/>

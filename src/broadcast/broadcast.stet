@@ -3,6 +3,7 @@ import markup
 import /src/duel/hall { Team, arm_count, team_at }
 import /src/duel/replay { Replay }
 import ./arms
+import ./camera
 import ./captions { captions }
 import ./conveyor { conveyor }
 import ./effects
@@ -10,6 +11,7 @@ import ./schedule { Schedule }
 import ./score_bar { score_bar }
 
 const art: Html = embed "art.svg"
+const stands: Html = embed "stands.svg"
 
 pub fn broadcast(replay: Replay) -> Text {
   schedule = Schedule.of(replay)
@@ -17,18 +19,30 @@ pub fn broadcast(replay: Replay) -> Text {
     <svg xmlns="http://www.w3.org/2000/svg" viewBox="0 0 1280 720" font-family="Helvetica, Arial, sans-serif" text-anchor="middle">
     <title>The Night Shift Bows Back</title>
     {art}
+    {stands}
+    <rect width="1280" height="720" fill="#060810"/>
+    {camera.film(schedule, scene(replay, schedule))}
+    {camera.title_card(schedule)}
+    {camera.after_titles(schedule, score_bar(replay, schedule))}
+    {captions(replay, schedule)}
+    </svg>
+
+    """
+  picture.xml()
+}
+
+// From the back of the hall to the front.
+fn scene(replay: Replay, schedule: Schedule) -> Html {
+  """
+    <use href="#stands"/>
     <use href="#plant"/>
     {conveyor(replay, schedule)}
     {team_arms(replay, schedule, :amber)}
     {team_arms(replay, schedule, :cobalt)}
     {effects.flashes(replay, schedule)}
     {effects.debts(replay, schedule)}
-    {score_bar(replay, schedule)}
-    {captions(replay, schedule)}
-    </svg>
 
     """
-  picture.xml()
 }
 
 fn team_arms(replay: Replay, schedule: Schedule, team: Team) -> List<Html> {

@@ -108,3 +108,18 @@ test "the caption names the loser the moment that it's doomed, and not before" (
     expect texts_at(notice, cue.contact).first() == doomed.map(team => "{team.title} has lost.")
   }
 }
+
+test "the camera visits the seats, and is on the floor for every bow" (sedans: ShortLine) {
+  replay = solved(sedans)
+  svg = broadcast(replay)
+  (zoom, offset) = (after(svg, "id=\"zoom\""), after(svg, "id=\"offset\""))
+  schedule = Schedule.of(replay)
+  for cue in schedule.cues {
+    for time in [cue.stoop, cue.contact, cue.end - 10] {
+      expect value_at(zoom, time) == "100" and value_at(offset, time) == "0 0"
+    }
+  }
+
+  expect schedule.pans.size >= 2
+  for pan in schedule.pans { expect value_at(offset, pan.start) != "0 0" }
+}

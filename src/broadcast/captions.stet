@@ -4,7 +4,7 @@ import /src/duel/hall { Bow }
 import /src/duel/replay { Replay }
 import /src/notation { arm_name }
 import /src/report { result_text }
-import ./schedule { Schedule }
+import ./schedule { Occasion, Schedule, result_time }
 import ./track { Millis, shown }
 
 // A ripple makes at most ten bows.
@@ -18,15 +18,25 @@ pub fn captions(replay: Replay, schedule: Schedule) -> Html {
     lines.push(remark(commentary(replay, index), cue.stoop, cue.end, schedule))
   }
 
-  lines.push(
-    remark(result_text(replay.ending()), schedule.final_whistle, schedule.length, schedule)
-  )
+  for pan in schedule.pans {
+    lines.push(remark(crowd_remark(pan.occasion), pan.start, pan.end, schedule))
+  }
+
+  whistle = schedule.final_whistle
+  lines.push(remark(result_text(replay.ending()), whistle, whistle + result_time, schedule))
   """
     <rect y="600" width="1280" height="120" fill="url(#caption-shade)"/>
     <g fill="#d5dbe6" font-size="23">{lines}</g>
     <g id="defeat" fill="#a9b3c4" font-family="Georgia, serif" font-style="italic" font-size="21">{defeat_notice(replay, schedule)}</g>
 
     """
+}
+
+table crowd_remark(occasion: Occasion) -> Str {
+  :opening        => "Good evening from Hall C, where there are still some seats."
+  :first_casualty => "A hush falls over the stands."
+  :defeat         => "The crowd takes it well."
+  :closing        => "Please leave quietly. The day shift starts at six."
 }
 
 fn remark(words: Str, start: Millis, end: Millis, schedule: Schedule) -> Html {

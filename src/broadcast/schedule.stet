@@ -1,5 +1,5 @@
 // When each thing happens in the broadcast.
-import /src/duel/replay { Replay }
+import /src/duel/replay { Beat, Replay }
 import ./track { Millis }
 
 // The parts of one beat, in order.
@@ -11,24 +11,46 @@ pub data Cue {
   end: Millis,
 }
 
-// There is a cue for each beat of the replay.
-pub data Schedule { cues: List<Cue>, final_whistle: Millis, length: Millis }
+// Why the director cuts to the seats.
+pub type Occasion = opening | first_casualty | defeat | closing
 
-const lead_in = 1500
-const lead_out = 4000
+pub data Pan { occasion: Occasion, start: Millis, end: Millis }
+
+// There is a cue for each beat of the replay. The pans come between beats, so none is missed.
+pub data Schedule { cues: List<Cue>, pans: List<Pan>, final_whistle: Millis, length: Millis }
+
+pub const pull_back = 2000  // How long the camera takes from the opening pan to the floor.
+pub const result_time = 4000
+const long_pan = 6500
+const short_pan = 4500
 const respectful_pause = 800  // An arm takes this much longer to sink than to rise.
 
 pub fn Schedule.of(replay: Replay) -> Schedule {
-  var cues = List<Cue>(), now = lead_in
-  for beat in replay.beats {
-    is_ruinous = beat.bows().any(bow => beat.locks(bow.station))
-    pause = if is_ruinous { respectful_pause } else { 0 }
+  var pans: List<Pan> = [Pan { occasion: :opening, start: 0, end: long_pan }]
+  var cues = List<Cue>(), now = long_pan + pull_back + 500
+  for index, beat in replay.beats {
+    pause = if is_ruinous(beat) { respectful_pause } else { 0 }
     cue = if beat.bows().is_empty() { idle_cue(now) } else { bowing_cue(now, pause) }
     cues.push(cue)
     now = cue.end
+    if occasion_after(replay, index) is some(occasion) {
+      pans.push(Pan { occasion, start: now, end: now + short_pan })
+      now += short_pan
+    }
   }
 
-  Schedule { cues, final_whistle: now, length: now + lead_out }
+  length = now + result_time + long_pan
+  pans.push(Pan { occasion: :closing, start: now + result_time, end: length })
+  Schedule { cues, pans, final_whistle: now, length }
+}
+
+fn is_ruinous(beat: Beat) -> Bool { beat.bows().any(bow => beat.locks(bow.station)) }
+
+fn occasion_after(replay: Replay, index: Int) -> Occasion? {
+  if index + 1 == replay.beats.size { return none }  // The closing pan is about to come.
+  if index + 1 == replay.defeat().beats_played { return :defeat }
+  if replay.beats.find_where(beat => is_ruinous(beat)) == index { return :first_casualty }
+  none
 }
 
 fn bowing_cue(start: Millis, pause: Millis) -> Cue {

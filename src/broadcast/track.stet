@@ -8,7 +8,7 @@ pub table Attribute | tag: Str           | target: Str {
   opacity           | "animate"          | `attributeName="opacity"`
   width             | "animate"          | `attributeName="width"`
   points            | "animate"          | `attributeName="points"`
-  view_box          | "animate"          | `attributeName="viewBox"`
+  scale             | "animateTransform" | `attributeName="transform" type="scale"`
   translate         | "animateTransform" | `attributeName="transform" type="translate"`
 }
 
