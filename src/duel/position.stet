@@ -56,6 +56,11 @@ pub fn Position.opening(line: Line) -> Position {
 
 // Bows that are still owed when the last car leaves are made over the empty line.
 pub fn Position.is_over(self) -> Bool {
+  // No match ends while a bow is owed.
+  claim if result {
+    every station in 0..arm_count { not @stoops(:wait, station) }
+  }
+
   @line.has_run_out() and not @arms.any(arm => arm.owes_left or arm.owes_right)
 }
 
@@ -63,6 +68,7 @@ pub fn Position.is_over_sedan(self, station: Station) -> Bool { @line.has_sedan(
 
 pub fn Position.standing(self, team: Team) -> Int {
   claim 0 <= result <= bay_count
+  claim result == range_list(0, bay_count).count(bay => not @arms[2 * bay + Int(team)].is_locked)
 
   var count = 0
   for station in 0..arm_count {

@@ -2,7 +2,7 @@
 import ./game { Game }
 import ./hall { Bow, Line, Side, Station, Team, arm_count }
 import ./position { Move, Position, Refusal }
-import ./solver { Solver, Verdict, is_best }
+import ./solver { Solver, Verdict, can_win, is_best }
 
 // What a team is told to do on a turn when it has a bow to choose.
 pub type Order = bow(Bow) | best
@@ -18,13 +18,22 @@ pub type Replay {
   pub readonly opening_verdict: Verdict,
   pub readonly beats: List<Beat>,
 }
+  claim is_exact(@opening_verdict, @opening)
+  claim every beat in @beats { is_exact(beat.verdict, beat.after) }
 
 // A team with no bow to choose waits, and uses up no order. When the orders run out, the solver
 // plays both teams to the end.
 pub fn Replay.play(line: Line, orders: [Order]) -> Replay {
+  claim terminates
+  claim if succeeds { result.ending().position.is_over() }
+
   var game = Game.new(line), solver = Solver.new(), beats = List<Beat>(), used = 0
   opening_verdict = solver.verdict(game)
   while not game.position.is_over() {
+    decreases game.position.remaining()
+    invariant every beat in beats { is_exact(beat.verdict, beat.after) }
+    invariant game == (beats.last()?.after else Game.new(line))
+
     before = game.position
     var move = Move.wait
     if not before.allows(:wait) {
@@ -58,6 +67,8 @@ fn reach(position: Position, move: Move) -> Int {
   :bow(first) = move else return 0
   var bow = first, count = 0
   while bow.recipient() is some(station) and not position.arms[station].is_locked {
+    decreases if bow.side == :left { bow.station } else { arm_count - bow.station }
+
     bow.station = station
     count += 1
   }
@@ -98,10 +109,31 @@ pub fn Replay.ending(self) -> Game { @beats.last()?.after else @opening }
 pub data Defeat { loser: Team, beats_played: Int }
 
 pub fn Replay.defeat(self) -> Defeat {
+  // The loser can't win from then on, and until then either team could have.
+  claim 0 <= result.beats_played <= @beats.size
+  claim not has_hope(result.loser, @game_after(result.beats_played))
+  claim every played in 0..result.beats_played {
+    has_hope(:amber, @game_after(played)) and has_hope(:cobalt, @game_after(played))
+  }
+
   if @opening_verdict.doomed is some(loser) { return Defeat { loser, beats_played: 0 } }
   for index, beat in @beats {
     if beat.verdict.doomed is some(loser) { return Defeat { loser, beats_played: index + 1 } }
   }
 
   panic("a finished match has a loser")
+}
+
+pub spec fn Replay.game_after(self, beats_played: Int) -> Game {
+  require 0 <= beats_played <= @beats.size
+
+  if beats_played == 0 { @opening } else { @beats[beats_played - 1].after }
+}
+
+pub spec fn has_hope(team: Team, game: Game) -> Bool {
+  can_win(team, game.position, game.amber_welds - game.cobalt_welds)
+}
+
+pub spec fn is_exact(verdict: Verdict, game: Game) -> Bool {
+  every team: Team { (verdict.doomed == team) == not has_hope(team, game) }
 }
