@@ -8,7 +8,8 @@ import ./duel/replay { Order, Replay }
 import ./notation
 import ./report { report }
 
-const default_line = "SSSSSS.SSSS.SSS.SSS"
+// Under perfect play this one stays open until late, and has a nod that takes five beats to land.
+const default_line = "SSSSS.SSSS.SSSSSSS.S"
 
 // Plays a duel of compulsory politeness between welding robots, and writes it as an animated SVG.
 //

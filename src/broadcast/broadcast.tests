@@ -1,5 +1,8 @@
 // These tests read the finished SVG, as a viewer would.
+import random
+import /src/duel/game { Game }
 import /src/duel/hall { Line }
+import /src/duel/replay { Order }
 import ./layout { arm_points, bay_width }
 import ./track
 
@@ -122,4 +125,23 @@ test "the camera visits the seats, and is on the floor for every bow" (sedans: S
 
   expect schedule.pans.size >= 2
   for pan in schedule.pans { expect value_at(offset, pan.start) != "0 0" }
+}
+
+test "a blundering match on any line is broadcast, and its loser is named" (
+  sedans: ShortLine,
+  seed: u32,
+) {
+  // Shifting the pattern puts up to 54 gaps before the first sedan.
+  var rng = random.new(seed), orders = List<Order>()
+  line = Line { sedans: u64(sedans) << rng.below(55) }
+  var game = Game.new(line)
+  while rng.choice(game.position.moves()) is some(move) {
+    game.play(move)
+    if move is :bow(bow) { orders.push(:bow(bow)) }
+  }
+
+  replay = Replay.play(line, orders)
+  winner = game.winner() else panic("the match is over")
+  expect replay.ending() == game
+  expect broadcast(replay).contains(">{winner.opponent().title} has lost.<")
 }
