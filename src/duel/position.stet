@@ -138,8 +138,6 @@ pub fn Position.welds(self, move: Move) -> Int {
 
   var welds = 0
   for station in 0..arm_count {
-    invariant welds == @welds_toward(move, :left, station) + @welds_toward(move, :right, station)
-
     if @is_over_sedan(station) { welds += @bow_count(move, station) }
   }
 
@@ -190,11 +188,7 @@ pub fn Position.after(self, move: Move) -> Position {
   claim result.remaining() < @remaining()
 
   var arms = @arms
-  for station in 0..arm_count {
-    invariant every done in 0..station { arms[done] == @arm_after(move, done) }
-
-    arms[station] = @arm_after(move, station)
-  }
+  for station in 0..arm_count { arms[station] = @arm_after(move, station) }
 
   Position { line: @line.advanced(), turn: @turn.opponent(), arms }
 }

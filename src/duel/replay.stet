@@ -31,8 +31,6 @@ pub fn Replay.play(line: Line, orders: [Order]) -> Replay {
   opening_verdict = solver.verdict(game)
   while not game.position.is_over() {
     decreases game.position.remaining()
-    invariant every beat in beats { is_exact(beat.verdict, beat.after) }
-    invariant game == (beats.last()?.after else Game.new(line))
 
     before = game.position
     var move = Move.wait

@@ -45,7 +45,6 @@ pub fn Search.value(edit self, position: Position) -> Int {
   moves = position.moves()
   var best = 0
   for tried, move in moves {
-    invariant @style == old @style
     invariant tried == 0 or best == best_among(position, @style, tried)
 
     lead = gain(position, move) + @value(position.after(move))

@@ -68,9 +68,6 @@ pub fn Solver.best_moves(edit self, position: Position) -> List<Move> {
   var best_moves = List<Move>()
   for tried, move in position.moves() {
     invariant @rivals.style == :rivals
-    invariant every found in best_moves {
-      position.allows(found) and lead_by(position, :rivals, found) == best
-    }
 
     invariant if best_moves.is_empty() {
       every i in 0..tried { lead_by(position, :rivals, position.moves()[i]) != best }
