@@ -56,10 +56,9 @@ pub fn Position.opening(line: Line) -> Position {
 
 // Bows that are still owed when the last car leaves are made over the empty line.
 pub fn Position.is_over(self) -> Bool {
-  // No match ends while a bow is owed.
-  claim if result {
-    every station in 0..arm_count { not @stoops(:wait, station) }
-  }
+  // No match ends while a car is left or a bow is owed, and none goes on after that.
+  claim result
+    == (@line.sedans == 0 and every station in 0..arm_count { not @stoops(:wait, station) })
 
   @line.has_run_out() and not @arms.any(arm => arm.owes_left or arm.owes_right)
 }
