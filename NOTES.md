@@ -18,3 +18,17 @@
 5. The solver's verdicts are exact, and it never plays a move that is worse than another.
 6. The caption never names a team that could still win, and is never late in naming one that can't.
 7. A move that the rules forbid is refused, and no broadcast is written.
+
+## Other rules that a user would notice
+- A team with no bow to choose waits by itself, and uses up none of the listed moves.
+- A move that is left over when the match ends is refused.
+- An arm may choose to bow to a locked neighbor, which starts no ripple. It may not choose to bow off
+  the end of the line, though an owed bow can go there, and welds or locks like any other.
+- A line needs at least one sedan. Everything behind its last slot is a gap.
+- The solver plays for the best margin in welds, and then in arms standing, even when it has lost.
+  Of equal moves it takes the one that faces the longest row of standing arms, so the same arguments
+  always give the same match.
+- The caption appears as the torches land on the deciding beat, and stays. If the line allows only
+  one winner, it is there from the first frame, and `--report` says "after beat 0".
+- The camera cuts to the seats at the start, after the first lock, after the deciding beat and at the
+  end, but never during a beat. The broadcast then starts again.
