@@ -16,7 +16,7 @@ const stands: Html = embed "stands.svg"
 pub fn broadcast(replay: Replay) -> Text {
   schedule = Schedule.of(replay)
   picture: Html = """
-    <svg xmlns="http://www.w3.org/2000/svg" viewBox="0 0 1280 720" font-family="Helvetica, Arial, sans-serif" text-anchor="middle">
+    <svg xmlns="http://www.w3.org/2000/svg" viewBox="0 0 1280 720" font-family="Helvetica, Arial, sans-serif" text-anchor="middle" style="background: #060810">
     <title>The Night Shift Bows Back</title>
     {art}
     {stands}

@@ -15,7 +15,9 @@ const ages: [Str; 10] = [
 pub fn captions(replay: Replay, schedule: Schedule) -> Html {
   var lines = List<Html>()
   for index, cue in schedule.cues {
-    lines.push(remark(commentary(replay, index), cue.stoop, cue.end, schedule))
+    // A ruin isn't announced until it has happened.
+    start = if replay.beats[index].is_ruinous() { cue.contact } else { cue.stoop }
+    lines.push(remark(commentary(replay, index), start, cue.end, schedule))
   }
 
   for pan in schedule.pans {

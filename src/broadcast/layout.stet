@@ -34,7 +34,7 @@ table joints(team: Team, pose: Pose) -> [(Int, Int); 4] {
   :amber  | :bowing    => [(0, -26), (40, -60), (50, 28), (43, 50)]
   :amber  | :face_down => [(0, -26), (24, -72), (54, -50), (56, -30)]
   :cobalt | :upright   => [(0, -26), (-14, -104), (2, -176), (20, -179)]
-  :cobalt | :bowing    => [(0, -26), (-30, -92), (18, -140), (26, -122)]
+  :cobalt | :bowing    => [(0, -26), (-28, -96), (18, -148), (26, -130)]
   :cobalt | :face_down => [(0, -26), (30, -66), (64, -38), (66, -18)]
 }
 
@@ -53,7 +53,7 @@ pub fn arm_points(station: Station, pose: Pose, facing: Side) -> List<Int> {
 pub fn torch_tip(bow: Bow) -> Point {
   (x, y) = match team_at(bow.station) {
     :amber => (33, 81)
-    :cobalt => (37, -96)
+    :cobalt => (37, -104)
   }
 
   foot = base(bow.station)

@@ -1,5 +1,5 @@
 // When each thing happens in the broadcast.
-import /src/duel/replay { Beat, Replay }
+import /src/duel/replay { Replay }
 import ./track { Millis }
 
 // The parts of one beat, in order.
@@ -29,7 +29,7 @@ pub fn Schedule.of(replay: Replay) -> Schedule {
   var pans: List<Pan> = [Pan { occasion: :opening, start: 0, end: long_pan }]
   var cues = List<Cue>(), now = long_pan + pull_back + 500
   for index, beat in replay.beats {
-    pause = if is_ruinous(beat) { respectful_pause } else { 0 }
+    pause = if beat.is_ruinous() { respectful_pause } else { 0 }
     cue = if beat.bows().is_empty() { idle_cue(now) } else { bowing_cue(now, pause) }
     cues.push(cue)
     now = cue.end
@@ -44,12 +44,10 @@ pub fn Schedule.of(replay: Replay) -> Schedule {
   Schedule { cues, pans, final_whistle: now, length }
 }
 
-fn is_ruinous(beat: Beat) -> Bool { beat.bows().any(bow => beat.locks(bow.station)) }
-
 fn occasion_after(replay: Replay, index: Int) -> Occasion? {
   if index + 1 == replay.beats.size { return none }  // The closing pan is about to come.
   if index + 1 == replay.defeat().beats_played { return :defeat }
-  if replay.beats.find_where(beat => is_ruinous(beat)) == index { return :first_casualty }
+  if replay.beats.find_where(beat => beat.is_ruinous()) == index { return :first_casualty }
   none
 }
 

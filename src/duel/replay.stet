@@ -90,6 +90,8 @@ pub fn Beat.locks(self, station: Station) -> Bool {
   @after.position.arms[station].is_locked and not @before.arms[station].is_locked
 }
 
+pub fn Beat.is_ruinous(self) -> Bool { @bows().any(bow => @locks(bow.station)) }
+
 // Returns how many beats ago the ripple began that a bow on this beat belongs to.
 pub fn Replay.ripple_age(self, beat: Int, bow: Bow) -> Int {
   var age = 0, earlier = bow
