@@ -58,8 +58,26 @@ pub table LineError | message: LogLine {
 
 // Reads a pattern such as SS.S, from the front of the line to the back.
 pub fn Line.parse(pattern: Str) -> Line {
+  claim succeeds
+    == (pattern.size <= 64
+      and pattern.bytes.has('S')
+      and every symbol in pattern.bytes { symbol == 'S' or symbol == '.' })
+
+  // The sedans are just where the pattern has them, and all behind it is gaps.
+  claim if succeeds {
+    every slot in 0..max_line_length {
+      result.has_sedan(slot) == (slot < pattern.size and pattern.bytes[slot] == 'S')
+    }
+  }
+
   var sedans: u64 = 0
   for slot, symbol in pattern.bytes {
+    invariant slot <= max_line_length
+    invariant (sedans != 0) == pattern.bytes[..slot].has('S')
+    invariant every other in 0..max_line_length {
+      Line { sedans }.has_sedan(other) == (other < slot and pattern.bytes[other] == 'S')
+    }
+
     if symbol != 'S' and symbol != '.' { fail LineError.unknown_symbol }
     if slot >= max_line_length { fail LineError.too_long }
     if symbol == 'S' { sedans |= u64(1) << slot }

@@ -51,6 +51,9 @@ pub type Position {
   }
 
 pub fn Position.opening(line: Line) -> Position {
+  claim result.line == line and result.turn == :amber
+  claim every arm in result.arms { not (arm.is_locked or arm.owes_left or arm.owes_right) }
+
   Position { line, turn: :amber, arms: [Arm {}; arm_count] }
 }
 
@@ -104,7 +107,24 @@ fn Position.can_bow(self) -> Bool {
   false
 }
 
-pub fn Position.allows(self, move: Move) -> Bool { @refusal(move) is none }
+pub fn Position.allows(self, move: Move) -> Bool {
+  claim if move is :bow(bow) { result == @may_choose(bow.station, bow.side) }
+
+  // A team waits only if it has no bow to choose.
+  claim if move is :wait {
+    result
+      == (not @is_over() and every station in 0..arm_count {
+        not @may_choose(station, :left) and not @may_choose(station, :right)
+      })
+  }
+
+  // A chosen bow never stands in for one that is owed, and always has an opponent to receive it.
+  claim if result and move is :bow(bow) {
+    not @stoops(:wait, bow.station) and bow.recipient() is some(other) and team_at(other) != @turn
+  }
+
+  @refusal(move) is none
+}
 
 // Lists the moves that the rules allow, from the left end of the hall to the right.
 pub fn Position.moves(self) -> List<Move> {
@@ -197,6 +217,15 @@ pub spec fn Position.bows(self, move: Move, station: Station, side: Side) -> Boo
   (side == :left and @arms[station].owes_left)
     or (side == :right and @arms[station].owes_right)
     or (move is :bow(chosen) and chosen.station == station and chosen.side == side)
+}
+
+// While there are cars, the team on turn may have an arm that is standing and owes nothing bow to
+// either neighbor. Amber has the even stations.
+pub spec fn Position.may_choose(self, station: Station, side: Side) -> Bool {
+  @line.sedans != 0
+    and (station % 2 == 0) == (@turn == :amber)
+    and @arms[station] == Arm { is_locked: false, owes_left: false, owes_right: false }
+    and if side == :left { station > 0 } else { station < arm_count - 1 }
 }
 
 pub spec fn Position.stoops(self, move: Move, station: Station) -> Bool {
