@@ -19,6 +19,9 @@ pub fn Game.welds(self, team: Team) -> Int {
   }
 }
 
+// How many welds Amber is ahead.
+pub spec fn Game.margin(self) -> Int { @amber_welds - @cobalt_welds }
+
 // Plays one beat, or fails with a Refusal.
 pub fn Game.play(edit self, move: Move) {
   claim succeeds == (old @position).allows(move)
@@ -46,8 +49,7 @@ pub fn Game.play(edit self, move: Move) {
 // it.
 pub fn Game.winner(self) -> Team? {
   claim every team: Team {
-    (result == team)
-      == (@position.is_over() and is_ahead(team, @position, @amber_welds - @cobalt_welds))
+    (result == team) == (@position.is_over() and is_ahead(team, @position, @margin()))
   }
 
   if not @position.is_over() { return none }

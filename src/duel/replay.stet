@@ -2,7 +2,7 @@
 import ./game { Game }
 import ./hall { Bow, Line, Side, Station, Team, arm_count }
 import ./position { Move, Position, Refusal }
-import ./solver { Solver, Verdict, can_win, is_best }
+import ./solver { Solver, Verdict, has_hope, is_best, is_exact }
 
 // What a team is told to do on a turn when it has a bow to choose.
 pub type Order = bow(Bow) | best
@@ -128,12 +128,4 @@ pub spec fn Replay.game_after(self, beats_played: Int) -> Game {
   require 0 <= beats_played <= @beats.size
 
   if beats_played == 0 { @opening } else { @beats[beats_played - 1].after }
-}
-
-pub spec fn has_hope(team: Team, game: Game) -> Bool {
-  can_win(team, game.position, game.amber_welds - game.cobalt_welds)
-}
-
-pub spec fn is_exact(verdict: Verdict, game: Game) -> Bool {
-  every team: Team { (verdict.doomed == team) == not has_hope(team, game) }
 }

@@ -33,27 +33,22 @@ fn leader(lead: Int) -> Team {
 }
 
 pub fn Solver.verdict(edit self, game: Game) -> Verdict {
-  claim every team: Team {
-    (result.favorite == team)
-      == can_force_win(team, game.position, game.amber_welds - game.cobalt_welds)
-  }
+  claim is_exact(result, game)
 
-  claim every team: Team {
-    (result.doomed == team)
-      == not can_win(team, game.position, game.amber_welds - game.cobalt_welds)
-  }
-
-  proof favorite_by_lead(game.position, game.amber_welds - game.cobalt_welds)
-  proof hope_by_lead(game.position, game.amber_welds - game.cobalt_welds)
+  proof favorite_by_lead(game.position, game.margin())
+  proof hope_by_lead(game.position, game.margin())
   proof help_never_hurts(game.position)
 
   banked = weld_worth * (game.amber_welds - game.cobalt_welds)
   lead = banked + @rivals.value(game.position)
   highest = banked + @for_amber.value(game.position)
   lowest = banked + @for_cobalt.value(game.position)
+  margin = (lead.abs() + weld_worth / 2) / weld_worth  // Rounding drops the arms standing.
+  proof margin_by_lead(game.position, game.margin(), margin)
+  proof margin_by_lead(game.position, game.margin(), margin + 1)
   Verdict {
     favorite: leader(lead),
-    margin: (lead.abs() + weld_worth / 2) / weld_worth,  // Rounding drops the arms standing.
+    margin,
     doomed: if leader(highest) == leader(lowest) { leader(lead).opponent() } else { none },
   }
 }
@@ -79,6 +74,18 @@ pub fn Solver.best_moves(edit self, position: Position) -> List<Move> {
   best_moves
 }
 
+// Whether all that a verdict says of a game is so.
+pub spec fn is_exact(verdict: Verdict, game: Game) -> Bool {
+  (every team: Team {
+    (verdict.favorite == team) == can_force_win(team, game.position, game.margin())
+      and (verdict.doomed == team) == not has_hope(team, game)
+  })
+    and can_force_margin(verdict.favorite, game.position, game.margin(), verdict.margin)
+    and not can_force_margin(verdict.favorite, game.position, game.margin(), verdict.margin + 1)
+}
+
+pub spec fn has_hope(team: Team, game: Game) -> Bool { can_win(team, game.position, game.margin()) }
+
 // Whether any sequence of moves, by both teams, ends in a win for this one.
 pub spec fn can_win(team: Team, position: Position, margin: Int) -> Bool {
   decreases position.remaining()
@@ -101,6 +108,25 @@ pub spec fn can_force_win(team: Team, position: Position, margin: Int) -> Bool {
   } else {
     every move in position.moves() {
       can_force_win(team, position.after(move), margin_after(position, margin, move))
+    }
+  }
+}
+
+// Whether a team can finish at least `goal` welds ahead, whatever its opponent does.
+pub spec fn can_force_margin(team: Team, position: Position, margin: Int, goal: Int) -> Bool {
+  decreases position.remaining()
+
+  if position.is_over() {
+    return (if team == :amber { margin } else { -margin }) >= goal
+  }
+
+  if position.turn == team {
+    any move in position.moves() {
+      can_force_margin(team, position.after(move), margin_after(position, margin, move), goal)
+    }
+  } else {
+    every move in position.moves() {
+      can_force_margin(team, position.after(move), margin_after(position, margin, move), goal)
     }
   }
 }

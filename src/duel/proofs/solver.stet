@@ -1,4 +1,4 @@
-// Why the sign of a lead says who can win.
+// Why a lead says who can win, and by how much.
 part of solver
 
 proof fn best_of_first_moves(position: Position, style: Style, count: Int) {
@@ -48,6 +48,31 @@ proof fn favorite_by_lead(position: Position, margin: Int) {
         == (weld_worth * margin + lead_by(position, :rivals, move) <= 0)
   } by {
     favorite_by_lead(position.after(move), margin_after(position, margin, move))
+  }
+}
+
+// Arms standing are worth less than half a weld, so they never change which goals can be met.
+proof fn margin_by_lead(position: Position, margin: Int, goal: Int) {
+  decreases position.remaining()
+
+  spec least = weld_worth * goal - weld_worth / 2
+  claim can_force_margin(:amber, position, margin, goal)
+    == (weld_worth * margin + lead_to_come(position, :rivals) >= least)
+  claim can_force_margin(:cobalt, position, margin, goal)
+    == (weld_worth * margin + lead_to_come(position, :rivals) <= -least)
+
+  best_of_moves(position, :rivals)
+  prove every move in position.moves() {
+    can_force_margin(:amber, position.after(move), margin_after(position, margin, move), goal)
+        == (weld_worth * margin + lead_by(position, :rivals, move) >= least)
+      and can_force_margin(
+        :cobalt,
+        position.after(move),
+        margin_after(position, margin, move),
+        goal,
+      ) == (weld_worth * margin + lead_by(position, :rivals, move) <= -least)
+  } by {
+    margin_by_lead(position.after(move), margin_after(position, margin, move), goal)
   }
 }
 
