@@ -56,7 +56,7 @@ pub fn Solver.verdict(edit self, game: Game) -> Verdict {
 // Lists the moves that do best against perfect play: by welds first, and then by arms standing.
 pub fn Solver.best_moves(edit self, position: Position) -> List<Move> {
   claim result.is_empty() == position.is_over()
-  claim every move in result { is_best(position, move) }
+  claim every move: Move { result.has(move) == is_best(position, move) }
 
   proof best_of_moves(position, :rivals)
   best = @rivals.value(position)
@@ -64,14 +64,35 @@ pub fn Solver.best_moves(edit self, position: Position) -> List<Move> {
   for tried, move in position.moves() {
     invariant @rivals.style == :rivals
 
-    invariant if best_moves.is_empty() {
-      every i in 0..tried { lead_by(position, :rivals, position.moves()[i]) != best }
+    invariant every kept in best_moves { is_best(position, kept) }
+    invariant every i in 0..tried {
+      if lead_by(position, :rivals, position.moves()[i]) == best {
+        best_moves.has(position.moves()[i])
+      }
     }
 
     if gain(position, move) + @rivals.value(position.after(move)) == best { best_moves.push(move) }
   }
 
   best_moves
+}
+
+// Whatever the score, a best move throws away neither a win nor a weld that its team could force.
+pub proof fn best_move_gives_nothing_away(position: Position, move: Move, margin: Int, goal: Int) {
+  require is_best(position, move)
+
+  spec team = position.turn
+  spec next = position.after(move)
+  spec next_margin = margin_after(position, margin, move)
+  claim can_force_win(team, next, next_margin) == can_force_win(team, position, margin)
+  claim can_force_margin(team, next, next_margin, goal)
+    == can_force_margin(team, position, margin, goal)
+
+  best_of_moves(position, :rivals)
+  favorite_by_lead(position, margin)
+  favorite_by_lead(next, next_margin)
+  margin_by_lead(position, margin, goal)
+  margin_by_lead(next, next_margin, goal)
 }
 
 // Whether all that a verdict says of a game is so.
