@@ -9,6 +9,9 @@ pub type Game {
 }
 
 pub fn Game.new(line: Line) -> Game {
+  claim result.position == Position.opening(line)
+  claim result.amber_welds == 0 and result.cobalt_welds == 0
+
   Game { position: Position.opening(line), amber_welds: 0, cobalt_welds: 0 }
 }
 
@@ -26,15 +29,7 @@ pub spec fn Game.margin(self) -> Int { @amber_welds - @cobalt_welds }
 pub fn Game.play(edit self, move: Move) {
   claim succeeds == (old @position).allows(move)
   claim if fails { self == old self }
-  claim if succeeds { @position == (old @position).after(move) }
-
-  // The beat's welds go to the team that bowed.
-  claim if succeeds {
-    every team: Team {
-      @welds(team) - (old self).welds(team)
-        == if team == (old @position).turn { (old @position).welds(move) } else { 0 }
-    }
-  }
+  claim if succeeds { @follows(old self, move) }
 
   if @position.refusal(move) is some(refusal) { fail refusal }
   match @position.turn {
@@ -43,6 +38,15 @@ pub fn Game.play(edit self, move: Move) {
   }
 
   @position = @position.after(move)
+}
+
+// Whether this game is what an allowed move makes of an earlier one. The beat's welds go to the
+// team that bowed.
+pub spec fn Game.follows(self, earlier: Game, move: Move) -> Bool {
+  earlier.position.allows(move) and @position == earlier.position.after(move) and every team: Team {
+    @welds(team) - earlier.welds(team)
+      == if team == earlier.position.turn { earlier.position.welds(move) } else { 0 }
+  }
 }
 
 // More welds win, and then more arms standing. If both are level, Amber loses for having started

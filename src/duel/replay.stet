@@ -1,6 +1,6 @@
 // Plays a whole match from a list of orders, and keeps a record of every beat.
 import ./game { Game }
-import ./hall { Bow, Line, Side, Station, Team, arm_count }
+import ./hall { Bow, Line, Station, Team, arm_count }
 import ./position { Move, Position, Refusal }
 import ./solver { Solver, Verdict, has_hope, is_best, is_exact }
 
@@ -18,6 +18,9 @@ pub type Replay {
   pub readonly opening_verdict: Verdict,
   pub readonly beats: List<Beat>,
 }
+  // The record is one unbroken match, played by the rules to its end.
+  claim is_unbroken(@opening, @beats)
+  claim game_after(@opening, @beats, @beats.size).position.is_over()
   claim is_exact(@opening_verdict, @opening)
   claim every beat in @beats { is_exact(beat.verdict, beat.after) }
 
@@ -25,12 +28,14 @@ pub type Replay {
 // plays both teams to the end.
 pub fn Replay.play(line: Line, orders: [Order]) -> Replay {
   claim terminates
-  claim if succeeds { result.ending().position.is_over() }
+  claim if succeeds { result.opening == Game.new(line) }
 
   var game = Game.new(line), solver = Solver.new(), beats = List<Beat>(), used = 0
   opening_verdict = solver.verdict(game)
   while not game.position.is_over() {
     decreases game.position.remaining()
+    invariant is_unbroken(Game.new(line), beats)
+    invariant game == game_after(Game.new(line), beats, beats.size)
 
     before = game.position
     var move = Move.wait
@@ -76,17 +81,31 @@ fn reach(position: Position, move: Move) -> Int {
 
 // Lists the bows of a beat, chosen and owed, from the left end of the hall to the right.
 pub fn Beat.bows(self) -> List<Bow> {
+  // Each bow that is made is listed once, and no other is.
+  claim every bow: Bow {
+    result.count(listed => listed == bow) == Int(@before.bows(@move, bow.station, bow.side))
+  }
+
   var bows = List<Bow>()
   for station in 0..arm_count {
-    for side in Side.all {
-      if @before.makes(@move, Bow { station, side }) { bows.push(Bow { station, side }) }
+    invariant every bow: Bow {
+      bows.count(listed => listed == bow)
+        == Int(bow.station < station and @before.bows(@move, bow.station, bow.side))
     }
+
+    (left, right) = (Bow { station, side: :left }, Bow { station, side: :right })
+    if @before.makes(@move, left) { bows.push(left) }
+    if @before.makes(@move, right) { bows.push(right) }
   }
 
   bows
 }
 
 pub fn Beat.locks(self, station: Station) -> Bool {
+  claim if @before.allows(@move) and @after.position == @before.after(@move) {
+    result == (@before.stoops(@move, station) and not @before.line.has_sedan(station / 2))
+  }
+
   @after.position.arms[station].is_locked and not @before.arms[station].is_locked
 }
 
@@ -103,7 +122,11 @@ pub fn Replay.ripple_age(self, beat: Int, bow: Bow) -> Int {
   age
 }
 
-pub fn Replay.ending(self) -> Game { @beats.last()?.after else @opening }
+pub fn Replay.ending(self) -> Game {
+  claim result == @game_after(@beats.size) and result.position.is_over()
+
+  @beats.last()?.after else @opening
+}
 
 // The team that lost, and how many beats had been played when that became certain.
 pub data Defeat { loser: Team, beats_played: Int }
@@ -127,5 +150,19 @@ pub fn Replay.defeat(self) -> Defeat {
 pub spec fn Replay.game_after(self, beats_played: Int) -> Game {
   require 0 <= beats_played <= @beats.size
 
-  if beats_played == 0 { @opening } else { @beats[beats_played - 1].after }
+  game_after(@opening, @beats, beats_played)
+}
+
+pub spec fn game_after(opening: Game, beats: [Beat], beats_played: Int) -> Game {
+  require 0 <= beats_played <= beats.size
+
+  if beats_played == 0 { opening } else { beats[beats_played - 1].after }
+}
+
+// Whether each beat starts where the last one stopped, and ends where its move leads.
+pub spec fn is_unbroken(opening: Game, beats: [Beat]) -> Bool {
+  every index in 0..beats.size {
+    beats[index].before == game_after(opening, beats, index).position
+      and beats[index].after.follows(game_after(opening, beats, index), beats[index].move)
+  }
 }
