@@ -4,6 +4,8 @@ import ./hall { Bow, Line, Station, Team, arm_count }
 import ./position { Move, Position, Refusal }
 import ./solver { Solver, Verdict, has_hope, is_best, is_exact }
 
+part proofs/replay
+
 // What a team is told to do on a turn when it has a bow to choose.
 pub type Order = bow(Bow) | best
 
@@ -134,11 +136,19 @@ pub data Defeat { loser: Team, beats_played: Int }
 pub fn Replay.defeat(self) -> Defeat {
   // The loser can't win from then on, and until then either team could have.
   claim 0 <= result.beats_played <= @beats.size
-  claim not has_hope(result.loser, @game_after(result.beats_played))
+  claim every played in result.beats_played..=@beats.size {
+    not has_hope(result.loser, @game_after(played))
+  }
+
   claim every played in 0..result.beats_played {
     has_hope(:amber, @game_after(played)) and has_hope(:cobalt, @game_after(played))
   }
 
+  // Every match has a team to name, and it's the one that loses.
+  claim never panics
+  claim @ending().winner() == result.loser.opponent()
+
+  proof doom_is_final(self, @beats.size)
   if @opening_verdict.doomed is some(loser) { return Defeat { loser, beats_played: 0 } }
   for index, beat in @beats {
     if beat.verdict.doomed is some(loser) { return Defeat { loser, beats_played: index + 1 } }
