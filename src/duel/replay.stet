@@ -32,12 +32,26 @@ pub fn Replay.play(line: Line, orders: [Order]) -> Replay {
   claim terminates
   claim if succeeds { result.opening == Game.new(line) }
 
+  // Each order is played on its turn, and none is left over.
+  claim if succeeds {
+    obeys(result.beats, orders) and orders.size <= choices_in(result.beats)
+  }
+
+  // Orders are refused only if one can't be played, and the refusal gives that one's number.
+  spec refused = first_refused(Position.opening(line), orders, 0)
+  claim succeeds == (refused is none)
+  claim if fails RefusedOrder(order) {
+    refused == order.number and 1 <= order.number <= orders.size
+  }
+
   var game = Game.new(line), solver = Solver.new(), beats = List<Beat>(), used = 0
   opening_verdict = solver.verdict(game)
   while not game.position.is_over() {
     decreases game.position.remaining()
     invariant is_unbroken(Game.new(line), beats)
     invariant game == game_after(Game.new(line), beats, beats.size)
+    invariant used == choices_in(beats) and obeys(beats, orders)
+    invariant first_refused(game.position, orders, used) == refused
 
     before = game.position
     var move = Move.wait
@@ -61,7 +75,7 @@ pub fn Replay.play(line: Line, orders: [Order]) -> Replay {
 // Of equally good moves, the solver takes the one that inconveniences the most arms.
 fn solver_move(edit solver: Solver, position: Position) -> Move {
   require not position.is_over()
-  claim is_best(position, result)
+  claim result == solver_choice(position)
 
   solver.best_moves(position).max_by(move => reach(position, move))
     else panic("a match that isn't over has a move")
@@ -69,10 +83,14 @@ fn solver_move(edit solver: Solver, position: Position) -> Move {
 
 // Counts the standing arms in a row that a move's ripple is heading for.
 fn reach(position: Position, move: Move) -> Int {
+  claim result == standing_ahead(position, move)
+
   :bow(first) = move else return 0
   var bow = first, count = 0
   while bow.recipient() is some(station) and not position.arms[station].is_locked {
     decreases if bow.side == :left { bow.station } else { arm_count - bow.station }
+    invariant bow.side == first.side
+    invariant count + standing_ahead(position, :bow(bow)) == standing_ahead(position, move)
 
     bow.station = station
     count += 1
@@ -175,4 +193,54 @@ pub spec fn is_unbroken(opening: Game, beats: [Beat]) -> Bool {
     beats[index].before == game_after(opening, beats, index).position
       and beats[index].after.follows(game_after(opening, beats, index), beats[index].move)
   }
+}
+
+// Whether each beat has the move that was due, given how many orders the earlier ones used up.
+pub spec fn obeys(beats: [Beat], orders: [Order]) -> Bool {
+  every index in 0..beats.size {
+    beats[index].move == move_due(beats[index].before, orders, choices_in(beats[..index]))
+  }
+}
+
+pub spec fn choices_in(beats: [Beat]) -> Int { beats.count(beat => not beat.before.allows(:wait)) }
+
+pub spec fn move_due(position: Position, orders: [Order], used: Int) -> Move {
+  if position.allows(:wait) { return :wait }
+  if 0 <= used < orders.size and orders[used] is :bow(bow) { return :bow(bow) }
+  solver_choice(position)
+}
+
+// The number of the first order that is forbidden on its turn, or that the match ends before.
+pub spec fn first_refused(position: Position, orders: [Order], used: Int) -> Int? {
+  decreases position.remaining()
+
+  if used >= orders.size { return none }
+  move = move_due(position, orders, used)
+  if not position.allows(move) { return used + 1 }
+  first_refused(position.after(move), orders, if move == :wait { used } else { used + 1 })
+}
+
+// Of the best moves, the one that faces the longest row of standing arms.
+pub spec fn solver_choice(position: Position) -> Move {
+  claim position.is_over() or is_best(position, result)
+
+  proof solver.best_of_moves(position, :rivals)
+
+  best = position.moves().filter(move => is_best(position, move))
+  best.max_by(move => standing_ahead(position, move)) else :wait
+}
+
+pub spec fn standing_ahead(position: Position, move: Move) -> Int {
+  decreases match move {
+    :bow(bow) => if bow.side == :left { bow.station } else { arm_count - bow.station }
+    :wait => 0
+  }
+
+  if move is :bow(bow)
+      and bow.recipient() is some(station)
+      and not position.arms[station].is_locked {
+    return 1 + standing_ahead(position, :bow(Bow { station, side: bow.side }))
+  }
+
+  0
 }

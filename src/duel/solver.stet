@@ -56,7 +56,7 @@ pub fn Solver.verdict(edit self, game: Game) -> Verdict {
 // Lists the moves that do best against perfect play: by welds first, and then by arms standing.
 pub fn Solver.best_moves(edit self, position: Position) -> List<Move> {
   claim result.is_empty() == position.is_over()
-  claim every move: Move { result.has(move) == is_best(position, move) }
+  claim result == position.moves().filter(move => is_best(position, move))
 
   proof best_of_moves(position, :rivals)
   best = @rivals.value(position)
@@ -64,13 +64,9 @@ pub fn Solver.best_moves(edit self, position: Position) -> List<Move> {
   for tried, move in position.moves() {
     invariant @rivals.style == :rivals
 
-    invariant every kept in best_moves { is_best(position, kept) }
-    invariant every i in 0..tried {
-      if lead_by(position, :rivals, position.moves()[i]) == best {
-        best_moves.has(position.moves()[i])
-      }
-    }
+    invariant best_moves == position.moves()[..tried].filter(other => is_best(position, other))
 
+    prove is_best(position, move) == (lead_by(position, :rivals, move) == best)
     if gain(position, move) + @rivals.value(position.after(move)) == best { best_moves.push(move) }
   }
 
