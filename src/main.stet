@@ -29,6 +29,17 @@ Options is cli.Cli {
 type BadInput { message: Text }
 
 fn play(options: Options) -> Replay {
+  // The match is played on the line that was given, by all of the moves that were given.
+  claim before Replay.play(line, orders) {
+    line == Line.parse(options.line)
+      and orders.size == options.moves.size
+      and every index in 0..orders.size {
+        notation.parse_order(options.moves[index]) == orders[index]
+      }
+  }
+
+  claim if succeeds { Replay.play returned result }
+
   line = Line.parse(options.line) catch e { fail BadInput { message: "--line: {e.message}" } }
   var orders = List<Order>()
   for word in options.moves {
@@ -47,6 +58,10 @@ fn play(options: Options) -> Replay {
 }
 
 fn main() -> u8 {
+  // Nothing is written unless the line and every move were accepted.
+  claim before io.save_or_print(_, _) { play returned _ }
+  claim never uses files except [io.save_or_print]
+
   options = cli.read<Options>("nightshift") catch e { return cli.report(e) }
   replay = play(options) catch e {
     return io.report(2, "nightshift: {system.unquoted_line(e.message)}")

@@ -1,5 +1,6 @@
 // These tests run the real main on a simulated machine.
 import server/scenarios { CommandResult, read_file, run_command }
+import ./duel/hall { Bow }
 
 fn with_tool(scene: fn()) { scenarios.run(main, autostart: false, scene) }
 
@@ -27,5 +28,19 @@ test "--out saves what would have been printed" with scenarios {
     expect run_command("--line SS.S --out m") == CommandResult {}
     expect read_file("m") == run_command("--line SS.S").stdout
     expect run_command("--line SS.S --out missing/m").exit_code == 1
+  })
+}
+
+test "what is printed is the match that the line and the moves make" with scenarios {
+  // The solver would have opened with 5-6.
+  replay = Replay.play(Line.parse("SSS.SS"), [
+    :bow(Bow { station: 6, side: :left }),
+    :best,
+    :bow(Bow { station: 0, side: :right }),
+  ])
+  with_tool(() => {
+    expect run_command("--line SSS.SS 7-6 best 1-2") == CommandResult { stdout: broadcast(replay) }
+    expect run_command("--line SSS.SS --report 7-6 best 1-2")
+      == CommandResult { stdout: report(replay) }
   })
 }

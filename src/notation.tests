@@ -13,3 +13,17 @@ test "anything else isn't a move" {
 test "a bow to another arm reads back" (bow: Bow) {
   if bow.recipient() is not none { expect parse_order(bow_text(bow)) == :bow(bow) }
 }
+
+test "every pair of numbers is read as the bow between them, if they are neighbors in the hall" {
+  for from in 0..=11 {
+    for to in 0..=11 {
+      order = parse_order("{from}-{to}")
+      if min(from, to) < 1 or max(from, to) > 10 or (from - to).abs() != 1 {
+        expect order is none
+      } else {
+        expect order
+          == :bow(Bow { station: from - 1, side: if to < from { :left } else { :right } })
+      }
+    }
+  }
+}
