@@ -1,4 +1,5 @@
 import ./duel/hall { Line }
+import ./matches { LineLength, blundering }
 
 fn replay_of(pattern: Str, words: [Str]) -> Replay {
   Replay.play(
@@ -26,4 +27,60 @@ test "a result says what decided it" {
   expect result_text(replay_of("S", ["1-2"]).ending()) == "Amber wins by 1 weld to 0."
   expect result_text(replay_of("S", ["3-2"]).ending())
     == "Level on welds. Cobalt wins on arms standing, 4 to 3."
+}
+
+fn words_in(line: Str) -> List<Text> { line.words().map(word => "{word}") }
+
+fn verdict_words(verdict: Verdict) -> Text {
+  if verdict.margin == 0 { return "{verdict.favorite.title} on a tie-break" }
+  "{verdict.favorite.title} by {verdict.margin}"
+}
+
+// Tells a beat from the positions on either side of it, with arms numbered from 1.
+fn beat_words(beat: Beat) -> Text {
+  var words = ""
+  for bay in 0..5 {
+    words.add(if (beat.before.line.sedans >> bay) % 2 == 1 { "S" } else { "." })
+  }
+
+  words.add(" {beat.before.turn.title} ")
+  words.add(match beat.move {
+    :bow(bow) => "{bow.station + 1}-{if bow.side == :left { bow.station } else { bow.station + 2 }}"
+    :wait => "waits"
+  })
+
+  words.add(" {beat.after.amber_welds}-{beat.after.cobalt_welds} {verdict_words(beat.verdict)}")
+  for station, arm in beat.before.arms {
+    if arm.owes_left {
+      words.add(if station == 0 { " 1-wall" } else { " {station + 1}-{station}" })
+    }
+
+    if arm.owes_right {
+      words.add(if station == 9 { " 10-wall" } else { " {station + 1}-{station + 2}" })
+    }
+  }
+
+  for station, arm in beat.after.position.arms {
+    if arm.is_locked and not beat.before.arms[station].is_locked {
+      words.add(" (arm {station + 1} locks)")
+    }
+  }
+
+  words
+}
+
+test "each row of a report tells its own beat and verdict" (length: LineLength, seed: u32) {
+  replay = blundering(length, seed)
+  text = report(replay)
+  lines = text.lines()
+  expect lines.size == replay.beats.size + 5
+  expect words_in(lines[1]) == words_in("0 0-0 {verdict_words(replay.opening_verdict)}")
+  for index, beat in replay.beats {
+    expect words_in(lines[index + 2]) == words_in("{index + 1} {beat_words(beat)}")
+  }
+
+  winner = replay.ending().winner() else panic("the match is over")
+  expect lines[lines.size - 2].contains("{winner.title} wins")
+  expect lines[lines.size - 1]
+    == "{winner.opponent().title}'s defeat was certain after beat {replay.defeat().beats_played}."
 }
