@@ -1,0 +1,154 @@
+// These tests watch a broadcast, and compare what is on the screen with the match at each moment of
+// each beat. They find things by where they are and how they look, and take no place or color from
+// the code that draws them.
+import /src/duel/hall { Bow, Line, Side, Station, Team, arm_count, team_at }
+import /src/duel/position { Position }
+import /src/duel/replay { Beat, Replay }
+import /src/matches { LineLength, blundering, blundering_on }
+import ./broadcast { broadcast }
+import ./schedule { Cue, Schedule }
+import ./viewer { Shape, Viewer }
+
+test "the screen tells the truth about a blundering match" (length: LineLength, seed: u32) {
+  set_time_limit(120s)
+  watch(blundering(length, seed))
+}
+
+test "the screen tells the truth about the solver's play" {
+  watch(Replay.play(Line.parse(each("S", "SS.S", ".....S", "SSSSS.SSSS.SSSSSSS.S")), []))
+}
+
+test "the screen tells the truth about a match that is busy to the end of the longest line" {
+  set_time_limit(120s)
+  replay = blundering_on("S".repeat(64), 1)
+  expect replay.beats.size >= 64 and not replay.beats[63].bows().is_empty()
+  watch(replay)
+}
+
+type Frame = List<Shape>
+
+// The frames of one beat. `stooping` is the last before the torches land, and `leaving` the last of
+// the beat.
+data Frames {
+  stoop: Frame,
+  stooping: Frame,
+  contact: Frame,
+  rise: Frame,
+  advance: Frame,
+  leaving: Frame,
+}
+
+fn watch(replay: Replay) {
+  viewer = Viewer(broadcast(replay))
+  schedule = Schedule.of(replay)
+  for index, beat in replay.beats {
+    cue = schedule.cues[index]
+    frames = Frames {
+      stoop: viewer.frame(cue.stoop),
+      stooping: viewer.frame(cue.contact - 1),
+      contact: viewer.frame(cue.contact),
+      rise: viewer.frame(cue.rise),
+      advance: viewer.frame(cue.advance),
+      leaving: viewer.frame(cue.end - 1),
+    }
+
+    check_sedans(frames, beat)
+    check_arms(frames, beat)
+  }
+}
+
+// The floor markings and the belt, as art.svg has them.
+const first_marking = 90
+const bay_width = 220
+const belt_y = 462
+const roof_y = 380
+
+table paint(team: Team) -> Str {
+  :amber  => "#ffb13b"
+  :cobalt => "#5b9dff"
+}
+
+fn bay_under(x: Int) -> Int { (x - first_marking).floor_div(bay_width) }
+
+fn all_of(frame: [Shape], kind: Str) -> List<Shape> { frame.filter(shape => shape.kind == kind) }
+
+fn only<T: Copy>(items: [T]) -> T {
+  expect items.size == 1
+  items[0]
+}
+
+// Returns the sedans that haven't left the hall. Each has to stand in the middle of its slot.
+fn line_in(frame: [Shape]) -> Line {
+  var sedans: u64 = 0
+  for sedan in all_of(frame, "#sedan") {
+    slot = bay_under(sedan.x)
+    expect (sedan.x - (first_marking + slot * bay_width + bay_width / 2)).abs() <= 1
+    expect sedan.y == belt_y
+    if slot >= 0 { sedans += u64(1) << slot }
+  }
+
+  Line { sedans }
+}
+
+fn check_sedans(frames: Frames, beat: Beat) {
+  for frame in [frames.stoop, frames.contact, frames.rise, frames.advance] {
+    expect line_in(frame) == beat.before.line
+  }
+
+  expect line_in(frames.leaving) == beat.after.position.line
+}
+
+type Pose = upright | bowing(Side) | face_down
+
+data DrawnArm { foot: (Int, Int), head: (Int, Int), is_painted: Bool }
+
+// Finds the arm that stands on the plinth with this station's number.
+fn arm_in(frame: [Shape], station: Station) -> DrawnArm {
+  number = "{station + 1}"
+  label = only(frame.filter(shape => shape.words == number and 300 < shape.y < 600))
+  expect bay_under(label.x) == station / 2 and label.color == paint(team_at(station))
+  strokes = frame.filter(shape => shape.points.first()?.0 == label.x)
+  front = strokes.last() else panic("arm {number} isn't drawn")
+  DrawnArm {
+    foot: front.points[0],
+    head: front.points[front.points.size - 1],
+    is_painted: front.color == label.color,
+  }
+}
+
+fn DrawnArm.side_of(self, x: Int) -> Side {
+  if x < @foot.0 { :left } else { :right }
+}
+
+fn DrawnArm.pose(self) -> Pose {
+  if roof_y <= @head.1 <= belt_y { return :bowing(@side_of(@head.0)) }
+  height = @foot.1 - @head.1
+  expect height > 120 or 0 < height < 40
+  if height > 120 { :upright } else { :face_down }
+}
+
+fn at_rest(position: Position, station: Station) -> Pose {
+  if position.arms[station].is_locked { :face_down } else { :upright }
+}
+
+fn sides_of(beat: Beat, station: Station) -> List<Side> {
+  beat.bows().filter(bow => bow.station == station).map(bow => bow.side)
+}
+
+// An arm that makes two bows shows one as the torches land, and the other as they lift.
+fn check_arms(frames: Frames, beat: Beat) {
+  for station in 0..arm_count {
+    (before, after) = (at_rest(beat.before, station), at_rest(beat.after.position, station))
+    bows = sides_of(beat, station).map(side => Pose.bowing(side))
+    (landing, lifting) = (arm_in(frames.contact, station), arm_in(frames.rise, station))
+    expect arm_in(frames.stoop, station).pose() == before
+    expect landing.pose() == (bows.first() else before)
+    expect lifting.pose() == (bows.last() else before)
+    expect arm_in(frames.advance, station).pose() == after
+    expect bows.is_empty() or [landing, lifting].all(arm => bay_under(arm.head.0) == station / 2)
+    expect landing.is_painted == (before == :upright) and lifting.is_painted == (after == :upright)
+  }
+
+  // The arms are staggered in the order of their numbers, so a bow faces its recipient.
+  expect List.filled_by(arm_count, station => arm_in(frames.stoop, station).foot.0).is_sorted()
+}
