@@ -28,13 +28,15 @@ test "the screen tells the truth about a match that is busy to the end of the lo
 type Frame = List<Shape>
 
 // The frames of one beat. `stooping` is the last before the torches land, and `leaving` the last of
-// the beat.
+// the beat. The arrows set off in `departure`, and have landed in `arrival`.
 data Frames {
   stoop: Frame,
   stooping: Frame,
   contact: Frame,
   rise: Frame,
+  departure: Frame,
   advance: Frame,
+  arrival: Frame,
   leaving: Frame,
 }
 
@@ -48,13 +50,20 @@ fn watch(replay: Replay) {
       stooping: viewer.frame(cue.contact - 1),
       contact: viewer.frame(cue.contact),
       rise: viewer.frame(cue.rise),
+      departure: viewer.frame(cue.rise + 1),
       advance: viewer.frame(cue.advance),
+      arrival: viewer.frame(cue.end - 300),
       leaving: viewer.frame(cue.end - 1),
     }
 
     check_sedans(frames, beat)
     check_arms(frames, beat)
+    check_flashes(frames, beat)
+    check_weld_marks(frames, beat)
+    check_arrows(frames, beat)
   }
+
+  expect arrows_in(viewer.frame(schedule.final_whistle)).is_empty()
 }
 
 // The floor markings and the belt, as art.svg has them.
@@ -151,4 +160,95 @@ fn check_arms(frames: Frames, beat: Beat) {
 
   // The arms are staggered in the order of their numbers, so a bow faces its recipient.
   expect List.filled_by(arm_count, station => arm_in(frames.stoop, station).foot.0).is_sorted()
+}
+
+// Returns the bows whose torches are at these shapes, from the left end of the hall to the right.
+fn bows_at(frame: [Shape], shapes: [Shape]) -> List<Bow> {
+  var bows = List<Bow>()
+  for station in 0..arm_count {
+    arm = arm_in(frame, station)
+    for shape in shapes {
+      if (shape.x - arm.head.0).abs() <= 15 and (shape.y - arm.head.1).abs() <= 35 {
+        bows.push(Bow { station, side: arm.side_of(shape.x) })
+      }
+    }
+  }
+
+  expect bows.size == shapes.size
+  bows
+}
+
+// Sparks fly from each torch that is on a sedan, and a warning glows at each that isn't.
+fn check_flashes(frames: Frames, beat: Beat) {
+  for frame in [frames.contact, frames.rise] {
+    var welding = List<Bow>(), missing = List<Bow>()
+    for station in 0..arm_count {
+      :bowing(side) = arm_in(frame, station).pose() else continue
+      edit bows = if beat.before.line.has_sedan(station / 2) { welding } else { missing }
+      bows.push(Bow { station, side })
+    }
+
+    expect bows_at(frame, all_of(frame, "#sparks")) == welding
+    expect bows_at(frame, all_of(frame, "#fault")) == missing
+  }
+
+  for frame in [frames.stoop, frames.stooping, frames.advance, frames.leaving] {
+    expect all_of(frame, "#sparks").is_empty() and all_of(frame, "#fault").is_empty()
+  }
+}
+
+fn marks_in(frame: [Shape], team: Team) -> List<Shape> {
+  all_of(frame, "circle").filter(mark => mark.color == paint(team) and roof_y <= mark.y <= belt_y)
+}
+
+// Each weld leaves a mark in its team's color on the sedan that took it, which carries it away.
+fn check_weld_marks(frames: Frames, beat: Beat) {
+  welds = beat.bows().filter(bow => beat.before.line.has_sedan(bow.station / 2))
+  for team in Team.all {
+    (earlier, marks) = (marks_in(frames.stooping, team), marks_in(frames.rise, team))
+    expect marks.size == beat.after.welds(team)
+    expect marks[earlier.size..].map(mark => bay_under(mark.x))
+      == welds.filter(bow => team_at(bow.station) == team).map(bow => bow.station / 2)
+    expect marks_in(frames.leaving, team).map(mark => bay_under(mark.x))
+      == marks.map(mark => bay_under(mark.x) - 1)
+  }
+}
+
+fn side_of(arrow: Shape) -> Side {
+  if arrow.scale < 0 { :left } else { :right }
+}
+
+// Returns the bows that the arrows ask for: each of the arm that it hangs over, the way it points.
+fn arrows_in(frame: [Shape]) -> Set<Bow> {
+  arrows = all_of(frame, "#debt")
+  var bows = Set<Bow>()
+  for station in 0..arm_count {
+    (x, y) = arm_in(frame, station).foot
+    for arrow in arrows {
+      if (arrow.x - x).abs() <= 20 and 150 < y - arrow.y < 250 {
+        bows.add(Bow { station, side: side_of(arrow) })
+      }
+    }
+  }
+
+  expect bows.size == arrows.size
+  bows
+}
+
+// An arrow flies from each bow to its recipient, and hangs there just while a bow is owed.
+fn check_arrows(frames: Frames, beat: Beat) {
+  owed = beat.bows().filter(bow => beat.move != :bow(bow))
+  expect arrows_in(frames.stoop) == Set.of(owed)
+  expect arrows_in(frames.contact).is_empty()
+
+  passed = beat.bows().filter(bow => 0 <= bow.station + bow.side.step < arm_count)
+  leaving = all_of(frames.departure, "#debt")
+  expect leaving.map(arrow => side_of(arrow)) == passed.map(bow => bow.side)
+  for index, arrow in leaving {
+    expect (arrow.x - arm_in(frames.rise, passed[index].station).foot.0).abs() <= 40
+    expect roof_y <= arrow.y <= belt_y
+  }
+
+  expect arrows_in(frames.arrival)
+    == Set.of(passed.map(bow => Bow { ..bow, station: bow.station + bow.side.step }))
 }
