@@ -1,6 +1,7 @@
 // These tests watch a broadcast, and compare what is on the screen with the match at each moment of
 // each beat. They find things by where they are and how they look, and take no place or color from
 // the code that draws them.
+import /src/duel/game { Game }
 import /src/duel/hall { Bow, Line, Side, Station, Team, arm_count, team_at }
 import /src/duel/position { Position }
 import /src/duel/replay { Beat, Replay }
@@ -43,6 +44,7 @@ data Frames {
 fn watch(replay: Replay) {
   viewer = Viewer(broadcast(replay))
   schedule = Schedule.of(replay)
+  var game = replay.opening
   for index, beat in replay.beats {
     cue = schedule.cues[index]
     frames = Frames {
@@ -61,9 +63,17 @@ fn watch(replay: Replay) {
     check_flashes(frames, beat)
     check_weld_marks(frames, beat)
     check_arrows(frames, beat)
+    check_score_bar(frames, game, beat.after)
+    game = beat.after
   }
 
   expect arrows_in(viewer.frame(schedule.final_whistle)).is_empty()
+  for time in [schedule.final_whistle, schedule.length - 1] {
+    frame = viewer.frame(time)
+    check_panels(frame, game)
+    check_meter(frame, game)
+    check_sedans_left(frame, game)
+  }
 }
 
 // The floor markings and the belt, as art.svg has them.
@@ -251,4 +261,59 @@ fn check_arrows(frames: Frames, beat: Beat) {
 
   expect arrows_in(frames.arrival)
     == Set.of(passed.map(bow => Bow { ..bow, station: bow.station + bow.side.step }))
+}
+
+// The camera can bring parts of the hall behind the bar, but the bar is drawn over them.
+fn bar_in(frame: [Shape]) -> List<Shape> {
+  panel =
+    frame.find_last_where(shape => shape.kind == "rect" and shape.y < 20 and shape.width > 900)
+  frame[(panel else panic("there is no score bar")) + 1..].filter(shape => shape.y < 80)
+}
+
+// Each team's half of the bar has its name, its welds, and a lit lamp for each arm that stands.
+fn check_panels(frame: [Shape], game: Game) {
+  for team in Team.all {
+    panel = bar_in(frame).filter(shape => shape.color == paint(team) and shape.kind != "rect")
+    expect panel.all(shape => (shape.x < 640) == (team == :amber))
+    expect all_of(panel, "text").map(text => text.words)
+      == [team.title.upper_ascii(), "{game.welds(team)}"]
+
+    sockets = all_of(bar_in(frame), "circle")
+      .filter(socket => socket.color != paint(team) and (socket.x < 640) == (team == :amber))
+      .sorted_by(socket => socket.x)
+    expect sockets.map(socket => all_of(panel, "circle").any(lamp => lamp.x == socket.x))
+      == List.filled_by(5, bay => not game.position.arms[2 * bay + Int(team)].is_locked)
+  }
+}
+
+// Amber's part covers the left of Cobalt's, and is its share of the welds to within a pixel.
+fn check_meter(frame: [Shape], game: Game) {
+  [whole, part] = all_of(bar_in(frame), "rect") else panic("the meter has two parts")
+  expect whole.color == paint(:cobalt) and part.color == paint(:amber)
+  expect (part.x, part.y) == (whole.x, whole.y)
+  total = game.amber_welds + game.cobalt_welds
+  if total == 0 {
+    expect 2 * part.width == whole.width
+  } else {
+    expect (part.width * total - whole.width * game.amber_welds).abs() < total
+  }
+}
+
+fn check_sedans_left(frame: [Shape], game: Game) {
+  count = game.position.line.sedans.count_ones()
+  expect only(bar_in(frame).filter(shape => shape.words.ends_with(" LEFT"))).words
+    == if count == 1 { "1 SEDAN LEFT" } else { "{count} SEDANS LEFT" }
+}
+
+// The score and the lamps change as the torches land, and the meter has caught up when they lift.
+// A sedan counts until the line has carried it out.
+fn check_score_bar(frames: Frames, before: Game, after: Game) {
+  for frame in [frames.stoop, frames.stooping] {
+    check_panels(frame, before)
+    check_meter(frame, before)
+  }
+
+  for frame in [frames.contact, frames.leaving] { check_panels(frame, after) }
+  for frame in [frames.rise, frames.leaving] { check_meter(frame, after) }
+  for frame in [frames.stoop, frames.leaving] { check_sedans_left(frame, before) }
 }
