@@ -6,6 +6,7 @@ import /src/duel/hall { Bow, Line, Side, Station, Team, arm_count, team_at }
 import /src/duel/position { Position }
 import /src/duel/replay { Beat, Replay }
 import /src/matches { LineLength, blundering, blundering_on }
+import /src/report { result_text }
 import ./broadcast { broadcast }
 import ./schedule { Cue, Schedule }
 import ./viewer { Shape, Viewer }
@@ -64,8 +65,13 @@ fn watch(replay: Replay) {
     check_weld_marks(frames, beat)
     check_arrows(frames, beat)
     check_score_bar(frames, game, beat.after)
+    check_commentary(frames, replay, index)
+    check_notice(frames, replay, index)
     game = beat.after
   }
+
+  check_first_and_last_words(viewer, replay, schedule)
+  check_camera(viewer, replay, schedule)
 
   expect arrows_in(viewer.frame(schedule.final_whistle)).is_empty()
   for time in [schedule.final_whistle, schedule.length - 1] {
@@ -316,4 +322,138 @@ fn check_score_bar(frames: Frames, before: Game, after: Game) {
   for frame in [frames.contact, frames.leaving] { check_panels(frame, after) }
   for frame in [frames.rise, frames.leaving] { check_meter(frame, after) }
   for frame in [frames.stoop, frames.leaving] { check_sedans_left(frame, before) }
+}
+
+// The commentary is on the upper line of the captions, and the notice of defeat on the lower.
+fn words_between(frame: [Shape], top: Int, bottom: Int) -> List<Text> {
+  shade = frame.find_last_where(shape => shape.kind == "rect" and shape.y == 600)
+  all_of(frame[(shade else panic("there are no captions"))..], "text")
+    .filter(text => top <= text.y < bottom)
+    .map(text => text.words)
+}
+
+fn remarks_in(frame: [Shape]) -> List<Text> { words_between(frame, 600, 670) }
+
+fn notices_in(frame: [Shape]) -> List<Text> { words_between(frame, 670, 720) }
+
+// Names the team that lost in the end, from when the solver finds that it can't win.
+fn notices_due(replay: Replay, beats_played: Int) -> List<Text> {
+  verdict = if beats_played == 0 {
+    replay.opening_verdict
+  } else {
+    replay.beats[beats_played - 1].verdict
+  }
+
+  winner = replay.ending().winner() else panic("the match is over")
+  if verdict.doomed is none { [] } else { ["{winner.opponent().title} has lost."] }
+}
+
+fn check_notice(frames: Frames, replay: Replay, index: Int) {
+  for frame in [frames.stoop, frames.stooping] {
+    expect notices_in(frame) == notices_due(replay, index)
+  }
+
+  for frame in [frames.contact, frames.leaving] {
+    expect notices_in(frame) == notices_due(replay, index + 1)
+  }
+}
+
+fn check_first_and_last_words(viewer: Viewer, replay: Replay, schedule: Schedule) {
+  expect notices_in(viewer.frame(0)) == notices_due(replay, 0)
+  expect only(notices_in(viewer.frame(schedule.length - 1)))
+    == only(notices_due(replay, replay.beats.size))
+  expect remarks_in(viewer.frame(schedule.final_whistle + 1000)) == [result_text(replay.ending())]
+}
+
+fn name_of(station: Station) -> Text { "{team_at(station).title} {station + 1}" }
+
+// Lists the ways to blame a ruin on this beat: one for each earlier nod that has just locked an
+// arm.
+fn true_ruins(replay: Replay, index: Int) -> List<Text> {
+  ages = [
+    "one beat", "two beats", "three beats", "four beats", "five beats", "six beats", "seven beats",
+    "eight beats", "nine beats",
+  ]
+  var ruins = List<Text>()
+  for age in 0..=min(index, ages.size) {
+    :bow(nod) = replay.beats[index - age].move else continue
+    victim = Station.of(nod.station + age * nod.side.step) else continue
+    is_unbroken = List.filled_by(age + 1, step => step).all(step => {
+      replay.beats[index - age + step].bows()
+        .has(Bow { ..nod, station: nod.station + step * nod.side.step })
+    })
+
+    if not (is_unbroken and replay.beats[index].locks(victim)) { continue }
+    ruins.push(
+      if age == 0 {
+        "{name_of(victim)} bows over nothing, of its own accord, and stays there."
+      } else {
+        "{name_of(nod.station)} nodded {ages[age - 1]} ago. {name_of(victim)} is now face down."
+      }
+    )
+  }
+
+  ruins
+}
+
+fn check_commentary(frames: Frames, replay: Replay, index: Int) {
+  beat = replay.beats[index]
+  remark = only(remarks_in(frames.rise))
+  team = beat.before.turn
+  lost = beat.before.standing(team) - beat.after.position.standing(team)
+  if lost > 0 {
+    // The longest ripple is the one that is told, and not before the torches land.
+    expect remarks_in(frames.stooping).is_empty()
+    ruin = true_ruins(replay, index).last() else panic("every lock has a cause")
+    expect remark == ruin + if lost > 1 { " It has company." } else { "" }
+  } else if beat.move is :bow(bow) {
+    recipient = bow.station + bow.side.step
+    debts = beat.bows().size - 1
+    ending = if beat.before.arms[recipient].is_locked {
+      ", who is looking at the floor."
+    } else if debts == 0 {
+      "."
+    } else if debts == 1 {
+      ", while 1 debt is paid."
+    } else {
+      ", while {debts} debts are paid."
+    }
+
+    expect remark == "{name_of(bow.station)} bows to {name_of(recipient)}{ending}"
+  } else if beat.before.standing(team) == 0 {
+    expect remark == "{team.title} has nobody left standing. The line moves on."
+  } else {
+    expect remark == "{team.title} has no say in this beat. It only pays what it owes."
+  }
+}
+
+// Whether the frame is filled by the stands, which reach from 410 above the floor shot to 216 into
+// it.
+fn is_on_seats(frame: [Shape]) -> Bool {
+  stands = only(all_of(frame, "#stands"))
+  F64(stands.y) - 410 * stands.scale <= 0 and F64(stands.y) + 216 * stands.scale >= 720
+}
+
+// The camera drifts over the seats at the start and the end, and after the first lock and the
+// deciding beat. Otherwise one beat follows straight on from another.
+fn check_camera(viewer: Viewer, replay: Replay, schedule: Schedule) {
+  var pans: List<Int> = [1000, schedule.length - 2000]
+  first_lock = replay.beats.find_where(beat => beat.after.position.arms.any(arm => arm.is_locked))
+  for index in 0..schedule.cues.size - 1 {
+    end = schedule.cues[index].end
+    if first_lock == index or replay.defeat().beats_played == index + 1 {
+      pans.push(end + 1000)
+    } else {
+      expect schedule.cues[index + 1].stoop == end
+    }
+  }
+
+  for time in pans {
+    (early, late) = (viewer.frame(time), viewer.frame(time + 1000))
+    expect is_on_seats(early) and is_on_seats(late)
+    expect only(all_of(early, "#stands")).x != only(all_of(late, "#stands")).x
+  }
+
+  expect all_of(viewer.frame(1000), "#title-card").size == 1
+  expect all_of(viewer.frame(schedule.cues[0].stoop), "#title-card").is_empty()
 }
