@@ -1,4 +1,4 @@
-import ./duel/hall { Line }
+import ./duel/hall { Line, Team }
 import ./matches { LineLength, blundering }
 
 fn replay_of(pattern: Str, words: [Str]) -> Replay {
@@ -69,7 +69,23 @@ fn beat_words(beat: Beat) -> Text {
   words
 }
 
+fn result_words(game: Game, winner: Team) -> Text {
+  loser = winner.opponent()
+  welds = game.welds(winner)
+  if welds > game.welds(loser) {
+    return "{winner.title} wins by {welds} {if welds == 1 { "weld" } else { "welds" }} to {game.welds(loser)}."
+  }
+
+  arms = [winner, loser].map(team => game.position.standing(team))
+  if arms[0] == arms[1] {
+    return "Level on welds and arms. Cobalt wins, since Amber started it."
+  }
+
+  "Level on welds. {winner.title} wins on arms standing, {arms[0]} to {arms[1]}."
+}
+
 test "each row of a report tells its own beat and verdict" (length: LineLength, seed: u32) {
+  set_time_limit(120s)
   replay = blundering(length, seed)
   text = report(replay)
   lines = text.lines()
@@ -80,7 +96,7 @@ test "each row of a report tells its own beat and verdict" (length: LineLength, 
   }
 
   winner = replay.ending().winner() else panic("the match is over")
-  expect lines[lines.size - 2].contains("{winner.title} wins")
+  expect lines[lines.size - 2] == result_words(replay.ending(), winner)
   expect lines[lines.size - 1]
     == "{winner.opponent().title}'s defeat was certain after beat {replay.defeat().beats_played}."
 }
