@@ -39,6 +39,9 @@ pub fn bay_at(station: Station) -> Bay { station / 2 }
 // Returns none for a bow off the end of the line.
 pub fn Bow.recipient(self) -> Station? {
   claim (result is none) == (@station == if @side == :left { 0 } else { arm_count - 1 })
+  claim if result is some(other) {
+    other - @station == if @side == :left { -1 } else { 1 }
+  }
 
   // Nobody bows to a teammate.
   claim if result is some(other) { team_at(other) != team_at(@station) }

@@ -59,7 +59,11 @@ pub fn Search.value(edit self, position: Position) -> Int {
 pub spec fn lead_to_come(position: Position, style: Style) -> Int {
   decreases (position.remaining(), 1, 0)
 
-  if position.is_over() { return standing_lead(position) }
+  // This doesn't call standing_lead, so that a slip there can't hide in both.
+  if position.is_over() {
+    return position.standing(:amber) - position.standing(:cobalt)
+  }
+
   best_among(position, style, position.moves().size)
 }
 
