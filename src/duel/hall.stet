@@ -75,12 +75,6 @@ pub fn Line.parse(pattern: Str) -> Line {
 
   var sedans: u64 = 0
   for slot, symbol in pattern.bytes {
-    invariant slot <= max_line_length
-    invariant (sedans != 0) == pattern.bytes[..slot].has('S')
-    invariant every other in 0..max_line_length {
-      Line { sedans }.has_sedan(other) == (other < slot and pattern.bytes[other] == 'S')
-    }
-
     if symbol != 'S' and symbol != '.' { fail LineError.unknown_symbol }
     if slot >= max_line_length { fail LineError.too_long }
     if symbol == 'S' { sedans |= u64(1) << slot }

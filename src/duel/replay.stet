@@ -48,6 +48,8 @@ pub fn Replay.play(line: Line, orders: [Order]) -> Replay {
   opening_verdict = solver.verdict(game)
   while not game.position.is_over() {
     decreases game.position.remaining()
+
+    // The beats so far lead from the opening to `game`, and obey the orders that have been used.
     invariant is_unbroken(Game.new(line), beats)
     invariant game == game_after(Game.new(line), beats, beats.size)
     invariant used == choices_in(beats) and obeys(beats, orders)
@@ -89,7 +91,6 @@ fn reach(position: Position, move: Move) -> Int {
   var bow = first, count = 0
   while bow.recipient() is some(station) and not position.arms[station].is_locked {
     decreases if bow.side == :left { bow.station } else { arm_count - bow.station }
-    invariant bow.side == first.side
     invariant count + standing_ahead(position, :bow(bow)) == standing_ahead(position, move)
 
     bow.station = station

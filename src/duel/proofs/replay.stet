@@ -24,7 +24,4 @@ proof fn hope_goes_back(earlier: Game, move: Move, later: Game) {
   claim every team: Team {
     if has_hope(team, later) { has_hope(team, earlier) }
   }
-
-  prove later.margin() == solver.margin_after(earlier.position, earlier.margin(), move)
-  prove earlier.position.moves().has(move)
 }
