@@ -18,6 +18,8 @@
 5. The solver's verdicts are exact, and it never plays a move that is worse than another.
 6. The caption never names a team that could still win, and is never late in naming one that can't.
 7. A move that the rules forbid is refused, and no broadcast is written.
+8. The match is played on the given line, by the listed moves in order, and the picture and the
+   report show that match and no other.
 
 ## Other rules that a user would notice
 - A team with no bow to choose waits by itself, and uses up none of the listed moves.
@@ -31,4 +33,7 @@
 - The caption appears as the torches land on the deciding beat, and stays. If the line allows only
   one winner, it is there from the first frame, and `--report` says "after beat 0".
 - The camera cuts to the seats at the start, after the first lock, after the deciding beat and at the
-  end, but never during a beat. The broadcast then starts again.
+  end, but never during a beat, and only once if two of those coincide. The broadcast then starts
+  again.
+- The score and the lamps change as the torches land. "Sedans left" includes a sedan until the
+  line has carried it out of the first bay.

@@ -45,22 +45,58 @@ src/duel/ has the rules and the solver, and does no input or output. From a modu
 
 ## What's proved
 
+The rules:
+
+- A line is accepted exactly when it's up to 64 slots of `S` and periods, with at least one sedan,
+  and the sedans are just where it says.
+- A team may choose exactly the bows that are described above, and waits only if it has none.
 - Every owed bow happens on the next beat. A standing arm that is bowed to always owes a bow onward,
   and no other arm does.
 - Each bow over a sedan scores one weld for its own team, and nothing else scores.
 - Only a bow over a gap locks an arm, and it always does. A locked arm stays locked, and never bows.
 - Every match finishes, exactly when no car is left and no bow is owed. Until then there is a legal
   move, and afterward the winner is the one that the rules above name.
-- The solver's favorite can force a win, and its opponent can't. No legal move does better against
-  perfect play than the one that the solver picks.
-- The solver calls a team doomed exactly when no sequence of legal moves lets it win, and the beat
-  that is picked for the caption is the first at which that's so.
+
+The solver:
+
+- Its favorite can force a win, and the opponent can't. The favorite can force the margin that is
+  given, and not one weld more.
+- It calls a team doomed exactly when no sequence of legal moves lets it win.
+- Its best moves are exactly those that no legal move beats against perfect play, by welds and then
+  by arms standing. None of them gives away a win or a margin that could have been forced.
+
+The record, which is what the picture and the report are made from:
+
+- It starts from the given line, with no score, no lock and no debt. Each beat follows from the one
+  before by a legal move, and the last one ends the match.
+- The listed moves are played in order, one for each turn with a bow to choose. Every other choice
+  is a best move of the solver's.
+- A list of moves is refused exactly when one is forbidden on its turn or is left over at the end,
+  and the refusal has the number of the first such move. No file is written after a refusal.
+- A beat lists each bow that was made, once, and no other. Each recorded verdict is exact in its
+  favorite, its margin and who is doomed.
+- There is always a team to name in the caption, and it's the one that loses. It can't win from the
+  beat that is picked for the caption, and before that beat either team could.
+
+The proofs stop at the record. They are about runs that don't panic or run out of memory, and say
+nothing about how long the solver takes.
 
 ## What's only tested
 
-- Which bows a team may choose. The proofs take that rule as given. It and all the other rules are
-  compared with a separate plain model over whole matches.
-- The solver's winning margin in `--report`.
-- Reading lines and moves, playing them in the order given, and writing nothing after a refusal.
-- The picture. Tests read the SVG's keyframes to check the poses, the line, the sparks, the score,
-  the camera, and the words and moment of the caption. It has only been viewed in Chromium.
+- Reading a move such as `3-4`, the reason that a refusal gives, the exit codes, and that the record
+  is what gets drawn or reported.
+- The report. Each row is compared with the record, over blundering matches of up to 64 slots.
+- The picture. A small viewer in the tests works out what is on the screen at eight moments of each
+  beat, for the solver's play and for blundering matches of up to 64 slots. The tests compare that
+  with the record: each sedan's slot, each arm's pose and paint, the arm that each spark, warning and
+  arrow is at, the weld marks, all of the score bar, the commentary, the caption and the camera.
+- The viewer doesn't paint. It wouldn't notice one shape hiding another, or a change inside a piece
+  of art. The picture has only been looked at in Chromium.
+
+The rules are also compared with a separate plain model over whole matches, in case a claim misreads
+them.
+
+## What's checked at run time
+
+Each animation's keyframes are in order and end within the broadcast. Otherwise the command panics
+before it writes anything.
