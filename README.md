@@ -28,11 +28,10 @@ Without `--out`, the result is printed. A bad line or move exits with 2, and a f
 
 ## The library
 
-src/duel/ has the rules and the solver, and does no input or output. From a module in src/:
+src/duel/ is a package with the rules and the solver, and the compiler allows it no input or output.
+Add it to another project with `stet add PATH/src/duel night/duel`, and then:
 
-    import ./duel/game { Game }
-    import ./duel/hall { Bow, Line }
-    import ./duel/solver { Solver }
+    import night/duel { Bow, Game, Line, Solver }
 
     fn main() {
       var game = Game.new(Line.parse("SSSS.SS")), solver = Solver.new()

@@ -2,9 +2,9 @@
 import cli
 import io
 import system
+import duel/hall { Line }
+import duel/replay { Order, Replay }
 import ./broadcast/broadcast { broadcast }
-import ./duel/hall { Line }
-import ./duel/replay { Order, Replay }
 import ./notation
 import ./report { report }
 

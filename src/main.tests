@@ -1,6 +1,6 @@
 // These tests run the real main on a simulated machine.
+import duel/hall { Bow }
 import server/scenarios { CommandResult, read_file, run_command }
-import ./duel/hall { Bow }
 
 fn with_tool(scene: fn()) { scenarios.run(main, autostart: false, scene) }
 

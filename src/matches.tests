@@ -1,9 +1,9 @@
 // Matches for the tests of the report and the picture, which have to tell any of them truly.
 import random
-import ./duel/game { Game }
-import ./duel/hall { Line, max_line_length }
-import ./duel/position { Move }
-import ./duel/replay { Order, Replay }
+import duel/game { Game }
+import duel/hall { Line, max_line_length }
+import duel/position { Move }
+import duel/replay { Order, Replay }
 
 pub type LineLength = Int where 1 <= it <= max_line_length
 

@@ -1,6 +1,6 @@
 // How people write moves and name arms.
-import ./duel/hall { Bow, Side, Station, team_at }
-import ./duel/replay { Order }
+import duel/hall { Bow, Side, Station, team_at }
+import duel/replay { Order }
 
 pub fn arm_name(station: Station) -> Text { "{team_at(station).title} {station + 1}" }
 

@@ -1,8 +1,8 @@
 // A match as plain text, with the solver's verdict after each beat.
-import ./duel/game { Game }
-import ./duel/hall { bay_count }
-import ./duel/replay { Beat, Replay }
-import ./duel/solver { Verdict }
+import duel/game { Game }
+import duel/hall { bay_count }
+import duel/replay { Beat, Replay }
+import duel/solver { Verdict }
 import ./notation { bow_text }
 
 pub fn report(replay: Replay) -> Text {

@@ -1,4 +1,4 @@
-import ./duel/hall { Line, Team }
+import duel/hall { Line, Team }
 import ./matches { LineLength, blundering }
 
 fn replay_of(pattern: Str, words: [Str]) -> Replay {

@@ -1,7 +1,7 @@
 // The ten arms, each a jointed line that moves between poses.
 import markup
-import /src/duel/hall { Side, Station, team_at }
-import /src/duel/replay { Replay }
+import duel/hall { Side, Station, team_at }
+import duel/replay { Replay }
 import ./layout { arm_points, color }
 import ./schedule { Cue, Schedule }
 import ./track { Millis, Track }

@@ -1,7 +1,7 @@
 // A match as one animated SVG, which needs no script and starts again when it ends.
 import markup
-import /src/duel/hall { Team, arm_count, team_at }
-import /src/duel/replay { Replay }
+import duel/hall { Team, arm_count, team_at }
+import duel/replay { Replay }
 import ./arms
 import ./camera
 import ./captions { captions }

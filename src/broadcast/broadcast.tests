@@ -1,8 +1,8 @@
 // These tests read the finished SVG, as a viewer would.
 import random
-import /src/duel/game { Game }
-import /src/duel/hall { Line }
-import /src/duel/replay { Order }
+import duel/game { Game }
+import duel/hall { Line }
+import duel/replay { Order }
 import ./layout { arm_points, bay_width }
 import ./track
 

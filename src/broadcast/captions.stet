@@ -1,7 +1,7 @@
 // The words along the bottom: a running commentary, and the quiet line that names the loser.
 import markup
-import /src/duel/hall { Bow }
-import /src/duel/replay { Replay }
+import duel/hall { Bow }
+import duel/replay { Replay }
 import /src/notation { arm_name }
 import /src/report { result_text }
 import ./schedule { Occasion, Schedule, result_time }

@@ -1,4 +1,4 @@
-import /src/duel/hall { Line }
+import duel/hall { Line }
 import /src/notation
 
 fn commentary_on(pattern: Str, words: [Str], index: Int) -> Text {

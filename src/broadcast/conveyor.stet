@@ -1,7 +1,7 @@
 // The line of sedans, which moves one bay to the left on each beat.
 import markup
-import /src/duel/hall { max_line_length }
-import /src/duel/replay { Replay }
+import duel/hall { max_line_length }
+import duel/replay { Replay }
 import ./effects
 import ./layout { bay_width, belt_y, slot_x }
 import ./schedule { Schedule }

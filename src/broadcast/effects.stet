@@ -1,8 +1,8 @@
 // What shows the consequences of a bow: sparks, a mark on the sedan, and the debt that it passes
 // on.
 import markup
-import /src/duel/hall { Bow, Side, arm_count, bay_at, team_at }
-import /src/duel/replay { Beat, Replay }
+import duel/hall { Bow, Side, arm_count, bay_at, team_at }
+import duel/replay { Beat, Replay }
 import ./arms
 import ./layout { bay_width, color, debt_perch, torch_tip }
 import ./schedule { Cue, Schedule }

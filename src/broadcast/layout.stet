@@ -1,5 +1,5 @@
 // Where things are in the picture. The frame is 1280 by 720, and art.svg uses the same units.
-import /src/duel/hall { Bow, Side, Station, Team, team_at }
+import duel/hall { Bow, Side, Station, Team, team_at }
 
 pub const bay_width = 220
 const first_bay_left = 90

@@ -1,5 +1,5 @@
 // When each thing happens in the broadcast.
-import /src/duel/replay { Replay }
+import duel/replay { Replay }
 import ./track { Millis }
 
 // The parts of one beat, in order.

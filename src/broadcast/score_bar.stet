@@ -1,8 +1,8 @@
 // The bar along the top: each team's welds and arms, their shares of the score, and the cars left.
 import markup
-import /src/duel/game { Game }
-import /src/duel/hall { Team, arm_count, bay_at, team_at }
-import /src/duel/replay { Replay }
+import duel/game { Game }
+import duel/hall { Team, arm_count, bay_at, team_at }
+import duel/replay { Replay }
 import ./layout { color }
 import ./schedule { Schedule }
 import ./track { Millis, Track, shown }

@@ -1,10 +1,10 @@
 // These tests watch a broadcast, and compare what is on the screen with the match at each moment of
 // each beat. They find things by where they are and how they look, and take no place or color from
 // the code that draws them.
-import /src/duel/game { Game }
-import /src/duel/hall { Bow, Line, Side, Station, Team, arm_count, team_at }
-import /src/duel/position { Position }
-import /src/duel/replay { Beat, Replay }
+import duel/game { Game }
+import duel/hall { Bow, Line, Side, Station, Team, arm_count, team_at }
+import duel/position { Position }
+import duel/replay { Beat, Replay }
 import /src/matches { LineLength, blundering, blundering_on }
 import /src/report { result_text }
 import ./broadcast { broadcast }

@@ -1,6 +1,9 @@
 // A match in progress: a position and its score.
+
+pub module
+
 import ./hall { Line, Team }
-import ./position { Move, Position }
+import ./position { Move, Position, Refusal }
 
 pub type Game {
   pub readonly position: Position,
@@ -26,7 +29,7 @@ pub fn Game.welds(self, team: Team) -> Int {
 pub spec fn Game.margin(self) -> Int { @amber_welds - @cobalt_welds }
 
 // Plays one beat, or fails with a Refusal.
-pub fn Game.play(edit self, move: Move) {
+pub fn Game.play(edit self, move: Move) fails Refusal {
   claim succeeds == (old @position).allows(move)
   claim if fails { self == old self }
   claim if succeeds { @follows(old self, move) }

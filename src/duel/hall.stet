@@ -5,6 +5,9 @@
 //         2     4     6     8     10   Cobalt
 //
 // People number the arms from 1, as above. The code numbers their stations from 0.
+
+pub module
+
 pub const bay_count = 5
 pub const arm_count = 2 * bay_count
 pub const max_line_length = 64
@@ -60,7 +63,7 @@ pub table LineError | message: LogLine {
 }
 
 // Reads a pattern such as SS.S, from the front of the line to the back.
-pub fn Line.parse(pattern: Str) -> Line {
+pub fn Line.parse(pattern: Str) -> Line fails LineError {
   claim succeeds
     == (pattern.size <= 64
       and pattern.bytes.has('S')

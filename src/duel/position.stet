@@ -1,4 +1,7 @@
 // What happens in one beat. A position holds all that decides the rest of a match but the score.
+
+pub module
+
 import ./hall { Bow, Line, Side, Station, Team, arm_count, bay_at, bay_count, team_at }
 
 // An arm that is bowed to from both sides owes two bows, and makes both on the same beat.
@@ -179,6 +182,7 @@ fn Position.arm_after(self, move: Move, station: Station) -> Arm {
 }
 
 // Makes this beat's bows, and then advances the line.
+// allow(slow-guard): checking the move goes through the same ten arms as making it.
 pub fn Position.after(self, move: Move) -> Position {
   require @allows(move)
 

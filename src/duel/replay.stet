@@ -1,4 +1,7 @@
 // Plays a whole match from a list of orders, and keeps a record of every beat.
+
+pub module
+
 import ./game { Game }
 import ./hall { Bow, Line, Station, Team, arm_count }
 import ./position { Move, Position, Refusal }
@@ -28,7 +31,7 @@ pub type Replay {
 
 // A team with no bow to choose waits, and uses up no order. When the orders run out, the solver
 // plays both teams to the end.
-pub fn Replay.play(line: Line, orders: [Order]) -> Replay {
+pub fn Replay.play(line: Line, orders: [Order]) -> Replay fails RefusedOrder {
   claim terminates
   claim if succeeds { result.opening == Game.new(line) }
 

@@ -1,4 +1,7 @@
 // Exact verdicts on a match, and the moves that perfect play allows.
+
+pub module
+
 import ./game { Game, is_ahead }
 import ./hall { Team }
 import ./position { Move, Position }
@@ -167,7 +170,7 @@ pub spec fn is_best(position: Position, move: Move) -> Bool {
   }
 }
 
-pub spec fn lead_by(position: Position, style: Style, move: Move) -> Int {
+internal spec fn lead_by(position: Position, style: Style, move: Move) -> Int {
   require position.allows(move)
 
   gain(position, move) + lead_to_come(position.after(move), style)

@@ -18,7 +18,7 @@ proof fn best_of_first_moves(position: Position, style: Style, count: Int) {
 }
 
 // Some move brings a position's lead, and none does better for the team on turn.
-pub proof fn best_of_moves(position: Position, style: Style) {
+internal proof fn best_of_moves(position: Position, style: Style) {
   spec best = lead_to_come(position, style)
   claim position.is_over()
     or any move in position.moves() { lead_by(position, style, move) == best }
