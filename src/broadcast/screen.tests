@@ -27,6 +27,15 @@ test "the screen tells the truth about a match that is busy to the end of the lo
   watch(replay)
 }
 
+test "a bow to the wall leaves its mark on the sedan, and not behind it" {
+  // Arm 9 bows to arm 10, which welds the sixth sedan as it bows to the wall.
+  replay = Replay.play(Line.parse("SSSSSS"), [:bow(Bow { station: 8, side: :right })])
+  frame = Viewer(broadcast(replay)).frame(Schedule.of(replay).cues[1].rise)
+  mark = only(marks_in(frame, :cobalt).filter(mark => bay_under(mark.x) == 4))
+  sedan = only(all_of(frame, "#sedan").filter(sedan => bay_under(sedan.x) == 4))
+  expect mark.x - sedan.x < 99  // That is where its tail ends.
+}
+
 type Frame = List<Shape>
 
 // The frames of one beat. `stooping` is the last before the torches land, and `leaving` the last of
