@@ -226,12 +226,20 @@ fn marks_in(frame: [Shape], team: Team) -> List<Shape> {
   all_of(frame, "circle").filter(mark => mark.color == paint(team) and roof_y <= mark.y <= belt_y)
 }
 
+// Whether all of a mark is on a sedan's side. From art.svg: that is so if the mark's middle is in
+// this part of the shell, which leaves room for its radius.
+fn is_on_bodywork(mark: Shape, sedan: Shape) -> Bool {
+  -88 <= mark.x - sedan.x <= 95 and -44 <= mark.y - sedan.y <= -21
+}
+
 // Each weld leaves a mark in its team's color on the sedan that took it, which carries it away.
 fn check_weld_marks(frames: Frames, beat: Beat) {
   welds = beat.bows().filter(bow => beat.before.line.has_sedan(bow.station / 2))
+  sedans = all_of(frames.rise, "#sedan")
   for team in Team.all {
     (earlier, marks) = (marks_in(frames.stooping, team), marks_in(frames.rise, team))
     expect marks.size == beat.after.welds(team)
+    expect marks.all(mark => sedans.any(sedan => is_on_bodywork(mark, sedan)))
     expect marks[earlier.size..].map(mark => bay_under(mark.x))
       == welds.filter(bow => team_at(bow.station) == team).map(bow => bow.station / 2)
     expect marks_in(frames.leaving, team).map(mark => bay_under(mark.x))
