@@ -59,9 +59,10 @@ pub fn weld_marks(replay: Replay, schedule: Schedule) -> List<Html> {
   var marks = List<Html>()
   for index, beat in replay.beats {
     for bow in beat.bows().filter(bow => beat.before.is_over_sedan(bow.station)) {
-      // Each bay leaves its mark in a slightly different place, so that a seam builds up.
+      // Each bay leaves its mark in a slightly different place, so that a seam builds up. It runs
+      // toward the arm, since a torch can land at the very end of a sedan.
       tip = torch_tip(bow)
-      x = tip.x + index * bay_width + 5 * (bay_at(bow.station) - 2)
+      x = tip.x + index * bay_width - 3 * bay_at(bow.station) * bow.side.step
       mark: Html = "<circle cx='{x}' cy='{tip.y}' r='3.2' fill='{color(team_at(bow.station))}'/>"
       (start, _) = torch_time(beat, schedule.cues[index], bow)
       marks.push(shown(mark, start, schedule.length, schedule.length))
