@@ -3,7 +3,7 @@
 pub module
 
 import ./game { Game }
-import ./hall { Bow, Line, Station, Team, arm_count }
+import ./hall { Bow, Line, Side, Station, Team, arm_count }
 import ./position { Move, Position, Refusal }
 import ./solver { Solver, Verdict, has_hope, is_best, is_exact }
 
@@ -137,6 +137,15 @@ pub fn Beat.is_ruinous(self) -> Bool { @bows().any(bow => @locks(bow.station)) }
 
 // Returns how many beats ago the ripple began that a bow on this beat belongs to.
 pub fn Replay.ripple_age(self, beat: Int, bow: Bow) -> Int {
+  // That beat's move was the nod, and every bow on the way from there to this one was made.
+  claim 0 <= result <= beat < @beats.size
+  claim @beats[beat - result].move is :bow(nod)
+    and nod.side == bow.side
+    and nod.station == bow.station - result * bow.side.step
+  claim every age in 0..=result {
+    @has_bow(beat - age, bow.station - age * bow.side.step, bow.side)
+  }
+
   var age = 0, earlier = bow
   while @beats[beat - age].move != :bow(earlier) {
     earlier.station -= bow.side.step
@@ -177,6 +186,12 @@ pub fn Replay.defeat(self) -> Defeat {
   }
 
   panic("a finished match has a loser")
+}
+
+pub spec fn Replay.has_bow(self, beat: Int, station: Int, side: Side) -> Bool {
+  0 <= beat < @beats.size
+    and 0 <= station < arm_count
+    and @beats[beat].before.bows(@beats[beat].move, station, side)
 }
 
 pub spec fn Replay.game_after(self, beats_played: Int) -> Game {
