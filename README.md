@@ -74,6 +74,7 @@ The record, which is what the picture and the report are made from:
   and the refusal has the number of the first such move. No file is written after a refusal.
 - A beat lists each bow that was made, once, and no other. Each recorded verdict is exact in its
   favorite, its margin and who is doomed.
+- A bow is traced back to the nod that began its ripple, and each bow between them was made.
 - There is always a team to name in the caption, and it's the one that loses. It can't win from the
   beat that is picked for the caption, and before that beat either team could.
 
@@ -96,6 +97,9 @@ The rules are also compared with a separate plain model over whole matches, in c
 them.
 
 ## What's checked at run time
+
+A caller of the library that asks for the welds or the outcome of a forbidden move, or for the age of
+a bow that wasn't made, gets a panic. `Game.play` refuses a forbidden move with its reason.
 
 Each animation's keyframes are in order and end within the broadcast. Otherwise the command panics
 before it writes anything.

@@ -154,7 +154,10 @@ fn Position.bow_count(self, move: Move, station: Station) -> Int {
 }
 
 // Returns how many welds the team on turn scores on this beat.
+// allow(slow-guard): checking the move goes through the same ten arms as counting its welds.
 pub fn Position.welds(self, move: Move) -> Int {
+  require @allows(move)
+
   claim 0 <= result <= 2 * arm_count
   claim result == @welds_toward(move, :left, arm_count) + @welds_toward(move, :right, arm_count)
 

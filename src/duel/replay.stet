@@ -23,7 +23,8 @@ pub type Replay {
   pub readonly opening_verdict: Verdict,
   pub readonly beats: List<Beat>,
 }
-  // The record is one unbroken match, played by the rules to its end.
+  // The record is one unbroken match, played by the rules from its start to its end.
+  claim @opening == Game.new(@opening.position.line)
   claim is_unbroken(@opening, @beats)
   claim game_after(@opening, @beats, @beats.size).position.is_over()
   claim is_exact(@opening_verdict, @opening)
@@ -137,6 +138,8 @@ pub fn Beat.is_ruinous(self) -> Bool { @bows().any(bow => @locks(bow.station)) }
 
 // Returns how many beats ago the ripple began that a bow on this beat belongs to.
 pub fn Replay.ripple_age(self, beat: Int, bow: Bow) -> Int {
+  require 0 <= beat < @beats.size and @beats[beat].before.makes(@beats[beat].move, bow)
+
   // That beat's move was the nod, and every bow on the way from there to this one was made.
   claim 0 <= result <= beat < @beats.size
   claim @beats[beat - result].move is :bow(nod)
@@ -148,6 +151,13 @@ pub fn Replay.ripple_age(self, beat: Int, bow: Bow) -> Int {
 
   var age = 0, earlier = bow
   while @beats[beat - age].move != :bow(earlier) {
+    invariant 0 <= age <= beat and earlier.side == bow.side
+    invariant earlier.station == bow.station - age * bow.side.step
+    invariant every later in 0..=age {
+      @has_bow(beat - later, bow.station - later * bow.side.step, bow.side)
+    }
+
+    proof debt_has_a_cause(self, beat - age, earlier)
     earlier.station -= bow.side.step
     age += 1
   }

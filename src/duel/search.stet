@@ -18,7 +18,10 @@ pub fn Style.raises_lead(self, team: Team) -> Bool {
 }
 
 // Returns what a move's welds add to the lead.
+// allow(slow-guard): checking the move goes through the same ten arms as counting its welds.
 pub fn gain(position: Position, move: Move) -> Int {
+  require position.allows(move)
+
   worth = weld_worth * position.welds(move)
   if position.turn == :amber { worth } else { -worth }
 }

@@ -1,4 +1,4 @@
-// Why the team that is named goes on to lose.
+// Why the team that is named goes on to lose, and why a ripple leads back to a nod.
 part of replay
 
 // A team that can still win after some beat could have won after each earlier one.
@@ -24,4 +24,10 @@ proof fn hope_goes_back(earlier: Game, move: Move, later: Game) {
   claim every team: Team {
     if has_hope(team, later) { has_hope(team, earlier) }
   }
+}
+
+// A bow that wasn't chosen answers one from the neighbor behind it, on the beat before.
+proof fn debt_has_a_cause(replay: Replay, beat: Int, bow: Bow) {
+  require replay.has_bow(beat, bow.station, bow.side) and replay.beats[beat].move != :bow(bow)
+  claim replay.has_bow(beat - 1, bow.station - bow.side.step, bow.side)
 }
