@@ -90,8 +90,11 @@ nothing about how long the solver takes.
   beat, for the solver's play and for blundering matches of up to 64 slots. The tests compare that
   with the record: each sedan's slot, each arm's pose and paint, the arm that each spark, warning and
   arrow is at, the weld marks, all of the score bar, the commentary, the caption and the camera.
-- The viewer doesn't paint. It wouldn't notice one shape hiding another, or a change inside a piece
-  of art. The picture has only been looked at in Chromium.
+- That the picture can be seen. The viewer doesn't paint, so test/paint.py has Chromium paint four
+  moments of the default match, and looks for the title, sedans, arms, sparks, warning, arrows, score
+  bar, seats and captions in the pixels. It is skipped where there is no Chromium. It wouldn't notice
+  a small change inside a piece of art, and no other browser has been tried.
+- That another project can add the library and play a match.
 
 The rules are also compared with a separate plain model over whole matches, in case a claim misreads
 them.
