@@ -71,7 +71,8 @@ The record, which is what the picture and the report are made from:
 - The listed moves are played in order, one for each turn with a bow to choose. Every other choice
   is a best move of the solver's.
 - A list of moves is refused exactly when one is forbidden on its turn or is left over at the end,
-  and the refusal has the number of the first such move. No file is written after a refusal.
+  and the refusal has the number of the first such move. No file is written after a refusal, and
+  the command refuses no other line or move that it can read.
 - A beat lists each bow that was made, once, and no other. Each recorded verdict is exact in its
   favorite, its margin and who is doomed.
 - A bow is traced back to the nod that began its ripple, and each bow between them was made.

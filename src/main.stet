@@ -40,6 +40,11 @@ fn play(options: Options) -> Replay {
 
   claim if succeeds { Replay.play returned result }
 
+  // The command refuses nothing that the notation and the rules accept.
+  claim if fails {
+    Line.parse failed _ or notation.parse_order returned none or Replay.play failed _
+  }
+
   line = Line.parse(options.line) catch e { fail BadInput { message: "--line: {e.message}" } }
   var orders = List<Order>()
   for word in options.moves {
