@@ -3,11 +3,13 @@
 ## Open questions about the spec
 - **When is defeat "certain"?** Under perfect play it is certain before the first bow, and could
   change hands with each blunder. The caption takes the strict reading: a team is named once no
-  sequence of moves, by either team, lets it win. The perfect-play verdict is in `--report`.
+  sequence of moves, by either team, lets it win. The perfect-play verdict is in `--report`. In
+  the default match Amber is named on beat 15 of 20. By perfect play it would be under the title.
 - **Does a ripple finish before the next turn?** Here it doesn't. A turn is one beat, so several
-  ripples travel at once, and may cross.
+  ripples travel at once, and may cross. Otherwise a turn would last until its one ripple stopped.
 - **Does the bow that locks an arm still count as a bow?** Here it does, and its recipient owes one.
-  A ripple stops only on reaching an arm that is locked, or the end of the line.
+  A ripple stops only on reaching an arm that is locked, or the end of the line. Otherwise a ripple
+  would end at its first gap, and could ruin only one arm.
 
 ## Rules that must always hold
 1. Every owed bow happens, on the very next beat, and a ripple stops only at a locked arm or the
@@ -24,6 +26,8 @@
 ## Other rules that a user would notice
 - A team with no bow to choose waits by itself, and uses up none of the listed moves.
 - A move that is left over when the match ends is refused.
+- Every move is read before any is played, so a misspelled one is reported ahead of an earlier one
+  that the rules forbid.
 - An arm may choose to bow to a locked neighbor, which starts no ripple. It may not choose to bow off
   the end of the line, though an owed bow can go there, and welds or locks like any other.
 - A line needs at least one sedan. Everything behind its last slot is a gap.

@@ -10,6 +10,7 @@ an animated SVG broadcast, to open in a browser. Build it with `stet build`, and
 `3-4` means that arm 3 bows to arm 4, and `best` leaves that turn to the solver. A line is up to 64
 slots from its front, with `S` for a sedan and a period for a gap. The longest take about a second.
 Without `--out`, the result is printed. A bad line or move exits with 2, and a failed write with 1.
+If the reader of the printed result leaves early, as `head` does, the command may end quietly with 141.
 
 ## The game
 
