@@ -1,15 +1,7 @@
 # Notes
 
 ## Open questions about the spec
-- **When is defeat "certain"?** Under perfect play it is certain before the first bow, and could
-  change hands with each blunder. The caption takes the strict reading: a team is named once no
-  sequence of moves, by either team, lets it win. The perfect-play verdict is in `--report`. In
-  the default match Amber is named on beat 15 of 20. By perfect play it would be under the title.
-- **Does a ripple finish before the next turn?** Here it doesn't. A turn is one beat, so several
-  ripples travel at once, and may cross. Otherwise a turn would last until its one ripple stopped.
-- **Does the bow that locks an arm still count as a bow?** Here it does, and its recipient owes one.
-  A ripple stops only on reaching an arm that is locked, or the end of the line. Otherwise a ripple
-  would end at its first gap, and could ruin only one arm.
+None.
 
 ## Rules that must always hold
 1. Every owed bow happens, on the very next beat, and a ripple stops only at a locked arm or the
@@ -19,11 +11,20 @@
 4. Every match finishes, and until it does, the team on turn has something that it may do.
 5. The solver's verdicts are exact, and it never plays a move that is worse than another.
 6. The caption never names a team that could still win, and is never late in naming one that can't.
-7. A move that the rules forbid is refused, and no broadcast is written.
-8. The match is played on the given line, by the listed moves in order, and the picture and the
-   report show that match and no other.
+7. A move that the rules forbid is refused. If it was listed, nothing is printed or written.
+8. The match is played on the given line, by the listed moves in order and then the typed ones that
+   stand, and the picture and the report show that match and no other.
+9. The position shown to a person offers exactly the legal moves, and every hint and mistake is exact.
+10. An undone move, a hint or a refused line leaves no trace in the match.
+11. The arguments after "Resume with:" and "Replay with:" reproduce exactly the position or the match
+    that was played.
 
 ## Other rules that a user would notice
+- A defeat is "certain" once no sequence of moves, by either team, lets that team win. Who wins under
+  perfect play is the solver's verdict, which can change hands with each blunder.
+- A turn is one beat, and doesn't wait for a ripple to finish. So several ripples travel at once, and
+  may cross.
+- The bow that locks an arm still counts as a bow, and its recipient owes one.
 - A team with no bow to choose waits by itself, and uses up none of the listed moves.
 - A move that is left over when the match ends is refused.
 - Every move is read before any is played, so a misspelled one is reported ahead of an earlier one
@@ -41,3 +42,19 @@
   again.
 - The score and the lamps change as the torches land. "Sedans left" includes a sedan until the
   line has carried it out of the first bay.
+
+With `--play`:
+- A person is asked whenever their team has a bow to choose, even if it has only one.
+- A defeat is announced right after the row on which it becomes certain, even row 0, and again if
+  that is undone and it becomes certain again.
+- Blank lines are ignored, and so is white space of any kind at either end. Commands are lowercase.
+- `undo` never takes back a listed move, so it can't go back past the point where a match was resumed.
+  With `--play both` it takes back one team's move at a time.
+- A mistake changes the verdict's favorite or its margin in welds. A move that only costs arms
+  standing, or only makes a defeat certain, isn't one.
+- The printed arguments give the line as it was given, and every chosen bow, with `best` spelled out.
+  They leave out `--out` and `--report`.
+- Input that can't be read counts as its end, after a reason on standard error. Input that follows
+  the match's last move, or `quit`, is left unread.
+- If the match can't be printed, it stops there with exit code 1, and no file is written.
+- On any line, an answer takes about a second at most.
