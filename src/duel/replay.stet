@@ -48,7 +48,29 @@ pub fn Replay.play(line: Line, orders: [Order]) -> Replay fails RefusedOrder {
     refused == order.number and 1 <= order.number <= orders.size
   }
 
-  var game = Game.new(line), solver = Solver.new(), beats = List<Beat>(), used = 0
+  var solver = Solver.new()
+  Replay.play_with(edit solver, line, orders)
+}
+
+// Plays as `Replay.play` does. If the solver has seen the line before, this takes next to no time.
+pub fn Replay.play_with(edit solver: Solver, line: Line, orders: [Order]) -> Replay
+    fails RefusedOrder {
+  claim terminates
+  claim if succeeds { result.opening == Game.new(line) }
+
+  // Each order is played on its turn, and none is left over.
+  claim if succeeds {
+    obeys(result.beats, orders) and orders.size <= choices_in(result.beats)
+  }
+
+  // Orders are refused only if one can't be played, and the refusal gives that one's number.
+  spec refused = first_refused(Position.opening(line), orders, 0)
+  claim succeeds == (refused is none)
+  claim if fails RefusedOrder(order) {
+    refused == order.number and 1 <= order.number <= orders.size
+  }
+
+  var game = Game.new(line), beats = List<Beat>(), used = 0
   opening_verdict = solver.verdict(game)
   while not game.position.is_over() {
     decreases game.position.remaining()
@@ -169,6 +191,19 @@ pub fn Replay.ending(self) -> Game {
   claim result == @game_after(@beats.size) and result.position.is_over()
 
   @beats.last()?.after else @opening
+}
+
+// Spells out the bows that were chosen in the first beats, as the orders that would play them
+// again.
+pub fn Replay.orders(self, beats_played: Int) -> List<Order> {
+  require 0 <= beats_played <= @beats.size
+
+  var orders = List<Order>()
+  for beat in @beats[..beats_played] {
+    if beat.move is :bow(bow) { orders.push(:bow(bow)) }
+  }
+
+  orders
 }
 
 // The team that lost, and how many beats had been played when that became certain.

@@ -39,3 +39,19 @@ test "the team that is named stays doomed, and loses" (sedans: ShortLine) {
     expect (beat.verdict.doomed == defeat.loser) == (index + 1 >= defeat.beats_played)
   }
 }
+
+test "a solver that has played other matches plays the same one" (sedans: ShortLine) {
+  line = Line { sedans: u64(sedans) }
+  var solver = Solver.new()
+  _ = Replay.play_with(edit solver, Line.parse("SSS.SS"), [])
+  _ = Replay.play_with(edit solver, line, [right(0)])
+  expect Replay.play_with(edit solver, line, [left(4)]) == Replay.play(line, [left(4)])
+}
+
+test "a match's orders spell out the solver's bows, and leave out the waits" {
+  replay = Replay.play(Line.parse("SSS"), [:best])
+  expect replay.orders(0).is_empty()
+  expect replay.orders(2) == [right(4), left(3)]
+  expect replay.orders(6) == [right(4), left(3), right(0)]
+  expect Replay.play(Line.parse("SSS"), replay.orders(6)) == replay
+}
