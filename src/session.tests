@@ -1,0 +1,46 @@
+import duel/hall { Line }
+import ./notation
+
+fn order(word: Str) -> Order { notation.parse_order(word) else panic("not a move") }
+
+fn orders(words: Str) -> List<Order> { words.words().map(word => order(word)) }
+
+fn started(players: Players, pattern: Str, listed: Str) -> Session {
+  Session.new(players, Replay.play(Line.parse(pattern), orders(listed)), orders(listed).size)
+}
+
+test "the solver plays up to the person's first turn" {
+  expect started(:amber, "SSS.SS", "").orders() == []
+  expect started(:both, "SSS.SS", "").orders() == []
+  expect started(:cobalt, "SSS.SS", "").orders() == orders("5-6")
+}
+
+test "listed moves are played first, for both teams" {
+  expect started(:amber, "SSS.SS", "1-2").orders() == orders("1-2 10-9")
+  expect started(:amber, "SSS.SS", "best 8-7").orders() == orders("5-6 8-7")
+  expect started(:both, "SSS.SS", "1-2").orders() == orders("1-2")
+}
+
+test "a move is answered by the solver, unless the person plays both teams" {
+  var alone = started(:amber, "SSS.SS", ""), both = started(:both, "SSS.SS", "")
+  var solver = Solver.new()
+  alone.play(edit solver, order("1-2"))
+  both.play(edit solver, order("1-2"))
+  expect alone.orders() == orders("1-2 10-9") and alone.game().position.turn == :amber
+  expect both.orders() == orders("1-2") and both.game().position.turn == :cobalt
+}
+
+test "a person with no bow to choose waits unasked" {
+  var session = started(:cobalt, "SSS", ""), solver = Solver.new()
+  session.play(edit solver, :best)
+  expect session.is_over() and session.played == 6
+  expect session.play(edit solver, :best) fails :match_over
+}
+
+test "a forbidden move is refused with its reason, and changes nothing" {
+  before = started(:amber, "SSS.SS", "5-6 2-1")
+  var session = copy before, solver = Solver.new()
+  expect session.play(edit solver, order("7-8")) fails :busy
+  expect session.play(edit solver, order("2-3")) fails :wrong_team
+  expect session == before
+}
