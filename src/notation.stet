@@ -1,5 +1,6 @@
 // How people write moves and name arms.
 import duel/hall { Bow, Side, Station, team_at }
+import duel/position { Move }
 import duel/replay { Order }
 
 pub fn arm_name(station: Station) -> Text { "{team_at(station).title} {station + 1}" }
@@ -20,4 +21,8 @@ fn parse_station(digits: Str) -> Station? { Station.of((try digits.parse_digits(
 pub fn bow_text(bow: Bow) -> Text {
   recipient = bow.recipient() else return "{bow.station + 1}-wall"
   "{bow.station + 1}-{recipient + 1}"
+}
+
+pub fn move_text(move: Move) -> Text {
+  if move is :bow(bow) { bow_text(bow) } else { "waits" }
 }

@@ -3,7 +3,7 @@ import duel/game { Game }
 import duel/hall { bay_count }
 import duel/replay { Beat, Replay }
 import duel/solver { Verdict }
-import ./notation { bow_text }
+import ./notation { bow_text, move_text }
 
 pub fn report(replay: Replay) -> Text {
   var text = row("beat", "bays", "move", "score", "solver", "owed bows")
@@ -34,7 +34,6 @@ pub fn result_text(game: Game) -> Text {
 
 fn beat_row(number: Int, beat: Beat) -> Text {
   bays = List.filled_by(bay_count, bay => if beat.before.line.has_sedan(bay) { "S" } else { "." })
-  move = if beat.move is :bow(bow) { bow_text(bow) } else { "waits" }
   owed = beat.bows().filter(bow => beat.move != :bow(bow)).map(bow => bow_text(bow))
   var remarks = owed.join(" ")
   for station in 0..hall.arm_count {
@@ -44,7 +43,7 @@ fn beat_row(number: Int, beat: Beat) -> Text {
   row(
     "{number}",
     bays.join(""),
-    "{beat.before.turn.title} {move}",
+    "{beat.before.turn.title} {move_text(beat.move)}",
     "{beat.after.amber_welds}-{beat.after.cobalt_welds}",
     verdict_text(beat.verdict),
     remarks.trim(),
