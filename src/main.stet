@@ -1,12 +1,15 @@
-// nightshift [--line PATTERN] [--report] [--out FILE] [MOVE...]
+// nightshift [--line PATTERN] [--play TEAM] [--report] [--out FILE] [MOVE...]
 import cli
 import io
 import system
 import duel/hall { Line }
 import duel/replay { Order, Replay }
+import duel/solver { Solver }
 import ./broadcast/broadcast { broadcast }
+import ./dialog { converse }
 import ./notation
 import ./report { report }
+import ./session { Players, Session }
 
 // Under perfect play this one stays open until late, and has a nod that takes five beats to land.
 const default_line = "SSSSS.SSSS.SSSSSSS.S"
@@ -15,22 +18,25 @@ const default_line = "SSSSS.SSSS.SSSSSSS.S"
 //
 // A MOVE is 3-4, in which arm 3 bows to arm 4, or best, which leaves that turn to the solver.
 // Amber has the odd arms and goes first. When the moves run out, the solver plays both teams.
+//
+// With --play, you take over when the moves run out. On your turn, type a MOVE or quit.
 data Options {
   moves: List<Text>,
   line: Text = default_line,  // the line from its front: S for a sedan, a period for a gap
+  play: Players?,  // play these teams yourself, on standard input
   report: Bool,  // write the beats and the solver's verdicts as text, instead of the SVG
   out: cli.File?,  // save to FILE instead of printing
 }
 
 Options is cli.Cli {
-  moves as "MOVE", line as "-l --line PATTERN", out as "-o --out FILE"
+  moves as "MOVE", line as "-l --line PATTERN", play as "--play TEAM", out as "-o --out FILE"
 }
 
 type BadInput { message: Text }
 
-fn play(options: Options) -> Replay {
+fn play(options: Options, edit solver: Solver) -> Replay {
   // The match is played on the line that was given, by all of the moves that were given.
-  claim before Replay.play(line, orders) {
+  claim before Replay.play_with(_, line, orders) {
     line == Line.parse(options.line)
       and orders.size == options.moves.size
       and every index in 0..orders.size {
@@ -38,24 +44,23 @@ fn play(options: Options) -> Replay {
       }
   }
 
-  claim if succeeds { Replay.play returned result }
+  claim if succeeds { Replay.play_with returned result }
 
   // The command refuses nothing that the notation and the rules accept.
   claim if fails {
-    Line.parse failed _ or notation.parse_order returned none or Replay.play failed _
+    Line.parse failed _ or notation.parse_order returned none or Replay.play_with failed _
   }
 
   line = Line.parse(options.line) catch e { fail BadInput { message: "--line: {e.message}" } }
   var orders = List<Order>()
   for word in options.moves {
-    order = notation.parse_order(word) else fail BadInput {
-      message: "move {orders.size + 1} ({word}): expected best, or two neighbors from 1 to 10, as in 3-4",
-    }
+    order = notation.parse_order(word)
+      else fail BadInput { message: "move {orders.size + 1} ({word}): {notation.expected_order}" }
 
     orders.push(order)
   }
 
-  Replay.play(line, orders) catch e {
+  Replay.play_with(edit solver, line, orders) catch e {
     fail BadInput {
       message: "move {e.number} ({options.moves[e.number - 1]}): {e.refusal.message}",
     }
@@ -68,8 +73,19 @@ fn main() -> u8 {
   claim never uses files except [io.save_or_print]
 
   options = cli.read<Options>("nightshift") catch e { return cli.report(e) }
-  replay = play(options) catch e {
+  var solver = Solver.new()
+  var replay = play(options, edit solver) catch e {
     return io.report(2, "nightshift: {system.unquoted_line(e.message)}")
+  }
+
+  if options.play is some(players) {
+    session = Session.new(players, replay, listed: options.moves.size)
+    finished = converse(session, edit solver, options.line) catch e {
+      return io.report(1, "nightshift: {e}")
+    }
+
+    replay = finished else return 3
+    if options.out is none { return 0 }
   }
 
   output = if options.report { report(replay) } else { broadcast(replay) }

@@ -1,6 +1,6 @@
 // These tests run the real main on a simulated machine.
 import duel/hall { Bow }
-import server/scenarios { CommandResult, read_file, run_command }
+import server/scenarios { CommandResult, becomes_true, read_file, run_command, start_command }
 
 fn with_tool(scene: fn()) { scenarios.run(main, autostart: false, scene) }
 
@@ -42,5 +42,85 @@ test "what is printed is the match that the line and the moves make" with scenar
     expect run_command("--line SSS.SS 7-6 best 1-2") == CommandResult { stdout: broadcast(replay) }
     expect run_command("--line SSS.SS --report 7-6 best 1-2")
       == CommandResult { stdout: report(replay) }
+  })
+}
+
+test "--play refuses bad arguments as before, and prints nothing" with scenarios {
+  with_tool(() => {
+    expect run_command("--line SSS.SS --play amber 1-2 2-3", input: "best\n")
+      == refusal("move 2 (2-3): that arm already owes a bow")
+    expect run_command("--line S --play both 1-2 best")
+      == refusal("move 2 (best): the match is over")
+    expect run_command("--line ... --play both")
+      == refusal("--line: a line needs at least one sedan")
+    for players in ["teal", "Amber", "amb", "''", ""] {
+      result = run_command("--play {players}")
+      expect result.exit_code == 2 and result.stdout == ""
+    }
+  })
+}
+
+test "a match played in person is saved as its replay arguments would save it" with scenarios {
+  format = each("", "--report")
+  with_tool(() => {
+    unsaved = run_command("--line SSS.SS --play amber {format}", input: "1-2\nbest\nbest\n")
+    expect unsaved.stdout.ends_with("\nReplay with: --line SSS.SS 1-2 10-9 1-2 6-7 1-2 4-3\n")
+    expect run_command("--line SSS.SS --play amber {format} -o m", input: "1-2\nbest\nbest\n")
+      == CommandResult { stdout: unsaved.stdout }
+    expect read_file("m") == run_command("--line SSS.SS {format} 1-2 10-9 1-2 6-7 1-2 4-3").stdout
+  })
+}
+
+test "a failed save comes after the replay arguments" with scenarios {
+  with_tool(() => {
+    result = run_command("--line S --play amber -o missing/m", input: "1-2\n")
+    expect result.exit_code == 1 and result.stdout.ends_with("\nReplay with: --line S 1-2\n")
+    expect result.stderr.contains("missing/m")
+  })
+}
+
+test "leaving early gives the arguments to resume with, and writes no file" with scenarios {
+  input = each("", "quit\n1-2\n")
+  with_tool(() => {
+    result = run_command("--play both --report -o m", input)
+    expect result.exit_code == 3 and result.stderr == "" and read_file("m") is none
+    expect result.stdout.ends_with("\nResume with: --line SSSSS.SSSS.SSSSSSS.S --play both\n")
+  })
+}
+
+test "the position has appeared before each wait, and the end waits for nothing" with scenarios {
+  has_terminal = each(false, true)
+  with_tool(() => {
+    tool = start_command("--line SS --play both", has_terminal: has_terminal)
+    expect becomes_true(1s, () => tool.stdout().contains("Amber may bow: 1-2"))
+    tool.type_text("3-2\n")
+    expect becomes_true(1s, () => tool.stdout().contains("Cobalt may bow: 4-3"))
+    tool.type_text("4-3\n")
+    expect tool.wait_for_exit(1s) == 0
+  })
+}
+
+test "a match that can't be printed stops, and isn't saved" with scenarios {
+  with_tool(() => {
+    tool = start_command("--line S --play amber -o m")
+    expect becomes_true(1s, () => tool.stdout().contains("Amber may bow: 1-2"))
+    tool.close_output()
+    tool.type_text("1-2\n")
+    expect tool.wait_for_exit(1s) == 1 and read_file("m") is none
+  })
+}
+
+test "white space is ignored, and any other line gets a reason and changes nothing" with scenarios {
+  with_tool(() => {
+    plain = run_command("--line SSS.SS --play amber", input: "5-6\n3-4\n").stdout
+    expect run_command("--line SSS.SS --play amber", input: "\n \t\r\n\u{a0}5-6\u{b} \r\n\n3-4")
+      == CommandResult { exit_code: 3, stdout: plain }
+
+    input = concat(["5-6\n7-8\n2-3\n3-5\nBEST\n3-4 5-6\n", [0xff, 0], "\n3-4\n"])
+    result = run_command("--line SSS.SS --play amber", input)
+    expect result.exit_code == 3 and result.stdout == plain
+    expect result.stderr
+      == "nightshift: that arm already owes a bow\nnightshift: that arm's team isn't on turn\n"
+        + "nightshift: expected best, or two neighbors from 1 to 10, as in 3-4, or quit\n".repeat(4)
   })
 }

@@ -6,11 +6,21 @@ import duel/solver { Verdict }
 import ./notation { bow_text, move_text }
 
 pub fn report(replay: Replay) -> Text {
-  var text = row("beat", "bays", "move", "score", "solver", "owed bows")
-  text.add(row("0", "", "", "0-0", verdict_text(replay.opening_verdict), ""))
+  var text = opening_rows(replay)
   for index, beat in replay.beats { text.add(beat_row(index + 1, beat)) }
+  text + closing_lines(replay)
+}
+
+// The heading and row 0.
+pub fn opening_rows(replay: Replay) -> Text {
+  row("beat", "bays", "move", "score", "solver", "owed bows")
+    + row("0", "", "", "0-0", verdict_text(replay.opening_verdict), "")
+}
+
+// A blank line, the result, and when it became certain.
+pub fn closing_lines(replay: Replay) -> Text {
   defeat = replay.defeat()
-  text.add("\n{result_text(replay.ending())}\n")
+  var text = "\n{result_text(replay.ending())}\n"
   text.add("{defeat.loser.title}'s defeat was certain after beat {defeat.beats_played}.\n")
   text
 }
@@ -32,7 +42,7 @@ pub fn result_text(game: Game) -> Text {
   "Level on welds and arms. {winner.title} wins, since {loser.title} started it."
 }
 
-fn beat_row(number: Int, beat: Beat) -> Text {
+pub fn beat_row(number: Int, beat: Beat) -> Text {
   bays = List.filled_by(bay_count, bay => if beat.before.line.has_sedan(bay) { "S" } else { "." })
   owed = beat.bows().filter(bow => beat.move != :bow(bow)).map(bow => bow_text(bow))
   var remarks = owed.join(" ")

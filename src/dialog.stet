@@ -1,0 +1,89 @@
+// Plays a match with a person, on standard input and output.
+import io
+import system
+import unicode
+import duel/replay { Replay }
+import duel/solver { Solver }
+import ./board { board }
+import ./notation
+import ./report { beat_row, closing_lines, opening_rows }
+import ./session { Session }
+
+// Returns the finished match, or none if the person left before its end. `pattern` is the line as
+// it was given. Output isn't buffered, so all of it has appeared before each wait for input.
+pub fn converse(take session: Session, edit solver: Solver, pattern: Str) -> Replay? {
+  io.write_stdout(
+    opening_rows(session.replay) + announcement(session.replay, 0) + news(session, since: 0)
+  )
+
+  while not session.is_over() {
+    command = read_command() else "quit"
+    if command == "quit" {
+      options = "--line {pattern} --play {session.players.name}"
+      io.write_stdout("Resume with: {arguments(options, session)}\n")
+      return none
+    }
+
+    reply = answer(edit session, edit solver, command) catch e {
+      io.print_error("nightshift: {e.reason}")
+      continue
+    }
+
+    io.write_stdout(reply)
+  }
+
+  io.write_stdout(closing_lines(session.replay))
+  io.write_stdout("Replay with: {arguments("--line {pattern}", session)}\n")
+  session.replay
+}
+
+// Returns the next line that isn't blank, or none at the end of input. It doesn't read ahead, so
+// whatever follows the match is left for the next program.
+fn read_command() -> Text? {
+  loop {
+    line = io.read_stdin_line(system.no_limit) catch e {
+      // The person still gets the arguments to resume with.
+      io.print_error("nightshift: {e}")
+      return none
+    }
+
+    text = (try line).utf8_lossy()
+    if not unicode.trim(text).is_empty() { return unicode.trim(text) }
+  }
+}
+
+type Refused { reason: Text }
+
+// Carries out a command, and returns what to print.
+fn answer(edit session: Session, edit solver: Solver, command: Str) -> Text fails Refused {
+  order = notation.parse_order(command)
+    else fail Refused { reason: "{notation.expected_order}, or quit" }
+
+  since = session.played
+  session.play(edit solver, order) catch refusal { fail Refused { reason: "{refusal.message}" } }
+  news(session, since)
+}
+
+// The rows of the beats after the first `since`, and then the position, if there's a turn to play.
+fn news(session: Session, since: Int) -> Text {
+  var text = ""
+  for index in since..session.played {
+    text.add(beat_row(index + 1, session.replay.beats[index]))
+    text.add(announcement(session.replay, index + 1))
+  }
+
+  if not session.is_over() { text.add("\n{board(session.game(), session.played + 1)}") }
+  text
+}
+
+// What follows the report's row with this number.
+fn announcement(replay: Replay, row: Int) -> Text {
+  defeat = replay.defeat()
+  if defeat.beats_played == row { "{defeat.loser.title}'s defeat is now certain.\n" } else { "" }
+}
+
+fn arguments(options: Str, session: Session) -> Text {
+  var text = "{options}"
+  for order in session.orders() { text.add(" {notation.order_text(order)}") }
+  text
+}
