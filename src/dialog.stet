@@ -4,9 +4,10 @@ import system
 import unicode
 import duel/replay { Replay }
 import duel/solver { Solver }
+import ./advice { Hint, hints }
 import ./board { board }
-import ./notation
-import ./report { beat_row, closing_lines, opening_rows }
+import ./notation { move_text }
+import ./report { beat_row, closing_lines, opening_rows, verdict_text }
 import ./session { Session }
 
 // Returns the finished match, or none if the person left before its end. `pattern` is the line as
@@ -56,8 +57,12 @@ type Refused { reason: Text }
 
 // Carries out a command, and returns what to print.
 fn answer(edit session: Session, edit solver: Solver, command: Str) -> Text fails Refused {
+  if command == "hint" {
+    return hints(edit solver, session.game()).map(hint => hint_line(hint)).join("")
+  }
+
   order = notation.parse_order(command)
-    else fail Refused { reason: "{notation.expected_order}, or quit" }
+    else fail Refused { reason: "{notation.expected_order}, or hint or quit" }
 
   since = session.played
   session.play(edit solver, order) catch refusal { fail Refused { reason: "{refusal.message}" } }
@@ -80,6 +85,11 @@ fn news(session: Session, since: Int) -> Text {
 fn announcement(replay: Replay, row: Int) -> Text {
   defeat = replay.defeat()
   if defeat.beats_played == row { "{defeat.loser.title}'s defeat is now certain.\n" } else { "" }
+}
+
+fn hint_line(hint: Hint) -> Text {
+  mark = if hint.is_pick { " (best)" } else { "" }
+  "{move_text(hint.beat.move)}: {verdict_text(hint.beat.verdict)}{mark}\n"
 }
 
 fn arguments(options: Str, session: Session) -> Text {

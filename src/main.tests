@@ -121,6 +121,24 @@ test "white space is ignored, and any other line gets a reason and changes nothi
     expect result.exit_code == 3 and result.stdout == plain
     expect result.stderr
       == "nightshift: that arm already owes a bow\nnightshift: that arm's team isn't on turn\n"
-        + "nightshift: expected best, or two neighbors from 1 to 10, as in 3-4, or quit\n".repeat(4)
+        + "nightshift: expected best, or two neighbors from 1 to 10, as in 3-4, or hint or quit\n".repeat(
+          4
+        )
+  })
+}
+
+test "a hint gives each move's verdict, and doesn't repeat the position" with scenarios {
+  with_tool(() => {
+    expect run_command("--line SSS.SS --play amber 5-6 2-1", input: "hint\n").stdout.ends_with("""
+      Amber may bow: 3-2 3-4 5-4 5-6 9-8 9-10
+      3-2: Amber by 2
+      3-4: Amber by 1
+      5-4: Amber by 2 (best)
+      5-6: Amber by 2
+      9-8: Amber by 1
+      9-10: Amber by 1
+      Resume with: --line SSS.SS --play amber 5-6 2-1
+
+      """)
   })
 }

@@ -60,7 +60,7 @@ pub fn beat_row(number: Int, beat: Beat) -> Text {
   )
 }
 
-fn verdict_text(verdict: Verdict) -> Text {
+pub fn verdict_text(verdict: Verdict) -> Text {
   margin = if verdict.margin == 0 { "on a tie-break" } else { "by {verdict.margin}" }
   "{verdict.favorite.title} {margin}"
 }

@@ -101,7 +101,7 @@ pub fn Replay.play_with(edit solver: Solver, line: Line, orders: [Order]) -> Rep
 }
 
 // Of equally good moves, the solver takes the one that inconveniences the most arms.
-fn solver_move(edit solver: Solver, position: Position) -> Move {
+pub fn solver_move(edit solver: Solver, position: Position) -> Move {
   require not position.is_over()
   claim result == solver_choice(position)
 
