@@ -61,8 +61,16 @@ fn answer(edit session: Session, edit solver: Solver, command: Str) -> Text fail
     return hints(edit solver, session.game()).map(hint => hint_line(hint)).join("")
   }
 
+  if command == "undo" {
+    if not session.undo() {
+      fail Refused { reason: "there's no typed move to take back" }
+    }
+
+    return news(session, since: session.played)
+  }
+
   order = notation.parse_order(command)
-    else fail Refused { reason: "{notation.expected_order}, or hint or quit" }
+    else fail Refused { reason: "{notation.expected_order}, or hint, undo or quit" }
 
   since = session.played
   session.play(edit solver, order) catch refusal { fail Refused { reason: "{refusal.message}" } }

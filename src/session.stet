@@ -23,11 +23,14 @@ pub type Session {
   // The first `played` beats stand. The rest are how the solver would finish the match.
   pub readonly replay: Replay,
   pub readonly played: Int,
+
+  // The session as it was before the latest typed move that stands.
+  pub readonly previous: Frozen<Session>?,
 }
 
 // Takes up a match that was played from `listed` orders, at the person's first turn after those.
 pub fn Session.new(players: Players, take replay: Replay, listed: Int) -> Session {
-  Session { players, played: next_turn(players, replay, listed), replay }
+  Session { players, played: next_turn(players, replay, listed), replay, previous: none }
 }
 
 // Counts the beats until the person has a bow to choose that none of the orders covers.
@@ -58,5 +61,12 @@ pub fn Session.play(edit self, edit solver: Solver, order: Order) fails Refusal 
     fail e.refusal
   }
 
-  self = Session.new(@players, replay, orders.size)
+  self = Session { ..Session.new(@players, replay, orders.size), previous: Frozen.of(self) }
+}
+
+// Takes back the latest typed move and every beat since. Returns false if there's none.
+pub fn Session.undo(edit self) -> Bool {
+  previous = @previous else return false
+  self = copy previous
+  true
 }

@@ -44,3 +44,14 @@ test "a forbidden move is refused with its reason, and changes nothing" {
   expect session.play(edit solver, order("2-3")) fails :wrong_team
   expect session == before
 }
+
+test "undo takes back typed moves one by one, but never a listed one" {
+  first = started(:amber, "SSS.SS", "1-2")
+  var session = copy first, solver = Solver.new()
+  session.play(edit solver, :best)
+  second = session
+  session.play(edit solver, order("1-2"))
+  expect session.undo() and session == second
+  expect session.undo() and session == first
+  expect not session.undo() and session == first
+}
