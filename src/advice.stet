@@ -1,7 +1,7 @@
 // What the solver tells a person about their moves.
 import duel/game { Game }
 import duel/position { Move }
-import duel/replay { Beat, solver_move }
+import duel/replay { Beat, Replay, solver_move }
 import duel/solver { Solver }
 
 // A beat that could be played next. `is_pick` marks the one that `best` would play.
@@ -15,6 +15,25 @@ pub fn hints(edit solver: Solver, game: Game) -> List<Hint> {
   var list = List<Hint>()
   for move in game.position.moves() {
     list.push(Hint { beat: try_move(edit solver, game, move), is_pick: move == pick })
+  }
+
+  list
+}
+
+// The beat with this number, from 1, as it was played and as `best` would have played it.
+pub data Mistake { number: Int, played: Beat, best: Beat }
+
+// Lists the beats that changed the verdict's favorite or margin, in order.
+pub fn mistakes(edit solver: Solver, replay: Replay) -> List<Mistake> {
+  var list = List<Mistake>(), game = replay.opening, verdict = replay.opening_verdict
+  for index, played in replay.beats {
+    if played.verdict.favorite != verdict.favorite or played.verdict.margin != verdict.margin {
+      best = try_move(edit solver, game, solver_move(edit solver, game.position))
+      list.push(Mistake { number: index + 1, played, best })
+    }
+
+    game = played.after
+    verdict = played.verdict
   }
 
   list

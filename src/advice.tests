@@ -1,5 +1,4 @@
 import duel/hall { Line }
-import duel/replay { Replay }
 
 type ShortLine = Int where 1 <= it < 256
 
@@ -13,4 +12,9 @@ test "each hint is the beat that its move would make, and the pick is best's" (s
     expect hint.beat == Replay.play(line, [:bow(bow)]).beats[0]
     expect hint.is_pick == (hint.beat == Replay.play(line, [:best]).beats[0])
   }
+}
+
+test "the solver makes no mistakes" (sedans: ShortLine) {
+  var solver = Solver.new()
+  expect mistakes(edit solver, Replay.play(Line { sedans: u64(sedans) }, [])).is_empty()
 }

@@ -2,9 +2,9 @@
 import io
 import system
 import unicode
-import duel/replay { Replay }
+import duel/replay { Beat, Replay }
 import duel/solver { Solver }
-import ./advice { Hint, hints }
+import ./advice { Hint, Mistake, hints, mistakes }
 import ./board { board }
 import ./notation { move_text }
 import ./report { beat_row, closing_lines, opening_rows, verdict_text }
@@ -34,6 +34,7 @@ pub fn converse(take session: Session, edit solver: Solver, pattern: Str) -> Rep
   }
 
   io.write_stdout(closing_lines(session.replay))
+  io.write_stdout(mistake_lines(mistakes(edit solver, session.replay)))
   io.write_stdout("Replay with: {arguments("--line {pattern}", session)}\n")
   session.replay
 }
@@ -99,6 +100,19 @@ fn hint_line(hint: Hint) -> Text {
   mark = if hint.is_pick { " (best)" } else { "" }
   "{move_text(hint.beat.move)}: {verdict_text(hint.beat.verdict)}{mark}\n"
 }
+
+fn mistake_lines(list: [Mistake]) -> Text {
+  if list.is_empty() { return "No mistakes.\n" }
+  var text = ""
+  for mistake in list {
+    text.add("Mistake on beat {mistake.number}: {judged(mistake.played)}. ")
+    text.add("Best was {judged(mistake.best)}.\n")
+  }
+
+  text
+}
+
+fn judged(beat: Beat) -> Text { "{move_text(beat.move)} ({verdict_text(beat.verdict)})" }
 
 fn arguments(options: Str, session: Session) -> Text {
   var text = "{options}"
