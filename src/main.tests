@@ -1,6 +1,8 @@
 // These tests run the real main on a simulated machine.
 import duel/hall { Bow }
 import server/scenarios { CommandResult, becomes_true, read_file, run_command, start_command }
+import ./matches { LineLength, random_pattern }
+import ./model { play_at_random }
 
 fn with_tool(scene: fn()) { scenarios.run(main, autostart: false, scene) }
 
@@ -498,5 +500,28 @@ test "a defeat that is certain from the start is announced after row 0" with sce
       Replay with: --line ...........S 1-2 10-9 5-6
 
       """
+  })
+}
+
+test "random play agrees with a model, and its arguments reproduce it" (
+  length: LineLength,
+  players: Players,
+  seed: u32,
+) with scenarios {
+  set_time_limit(120s)
+  pattern = random_pattern(length, seed)
+  model = play_at_random(pattern, players.name, lines: seed % 61, seed: seed)
+  with_tool(() => {
+    result = run_command("{model.arguments} --report -o m", model.input)
+    expect result.stdout == model.output
+    expect result.stderr.count("\n") == model.refusals
+    expect result.exit_code == if model.is_over() { 0 } else { 3 }
+    if model.is_over() {
+      expect read_file("m") == run_command("--report {model.last_arguments()}").stdout
+    } else {
+      expect read_file("m") is none
+      expect run_command(model.last_arguments()).stdout
+        .ends_with("{model.position_text()}Resume with: {model.last_arguments()}\n")
+    }
   })
 }

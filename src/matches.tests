@@ -12,9 +12,13 @@ const longest_run = 6
 
 // Plays at random on a random line.
 pub fn blundering(length: LineLength, seed: u32) -> Replay {
+  blundering_on(random_pattern(length, seed), seed)
+}
+
+pub fn random_pattern(length: LineLength, seed: u32) -> Text {
   var rng = random.new(seed), pattern = ""
   while pattern.size < length { pattern.add("S".repeat(rng.below(longest_run + 1)) + ".") }
-  blundering_on(pattern[..length - 1] + "S", seed)
+  pattern[..length - 1] + "S"
 }
 
 // Most of the bows are chosen over sedans, so that arms last until late in the match.
