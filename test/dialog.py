@@ -1,0 +1,78 @@
+#!/usr/bin/env python3
+# Plays the built program, $PROGRAM, on the longest line, through pipes and on a terminal.
+import os
+import pty
+import select
+import subprocess
+import time
+
+PROGRAM = os.environ["PROGRAM"]
+
+# The slow line of run.sh.
+LINE = "SSSS.SSSSSSSSSSSS.SSSSSSSSSSSSSSSSSSSSSS.SSSSSSSSS.SSSSSSS.SSSSS"
+
+
+def read_through(source, *markers):
+    """Returns the next whole line that has one of the markers. Nothing is typed until it comes."""
+    while True:
+        line = b""
+        while not line.endswith(b"\n"):
+            assert select.select([source], [], [], 60)[0], f"still waiting for {markers}"
+            byte = os.read(source, 1)
+            assert byte, f"the output ended before {markers}"
+            line += byte
+        if any(marker in line.decode() for marker in markers):
+            return line.decode().strip()
+
+
+def play(is_terminal):
+    if is_terminal:
+        keyboard, stdin = pty.openpty()
+        screen, stdout = keyboard, stdin
+    else:
+        stdin, keyboard = os.pipe()
+        screen, stdout = os.pipe()
+    command = [PROGRAM, "--line", LINE, "--play", "amber", "--out", "played.svg"]
+    tool = subprocess.Popen(command, stdin=stdin, stdout=stdout)
+    waits = []
+
+    def ask(text, *markers):
+        start = time.monotonic()
+        os.write(keyboard, f"{text}\n".encode())
+        line = read_through(screen, *markers)
+        waits.append(time.monotonic() - start)
+        return line
+
+    try:
+        line = read_through(screen, "may bow: ")
+        while "may bow: " in line:
+            last_offer = line.split()[-1]
+            ask("hint", f"{last_offer}: ")
+            # A blunder, which is taken back unless it ended the match.
+            after = ask(last_offer, "may bow: ", "Replay with: ")
+            if "may bow: " in after:
+                assert ask("undo", "may bow: ") == line
+                after = ask("best", "may bow: ", "Replay with: ")
+            line = after
+        assert tool.wait(60) == 0
+    finally:
+        tool.kill()
+
+    # The line is solved once, before the first position. Solving it again for each answer would
+    # take a minute in all, so this holds even on a slow, busy machine.
+    assert len(waits) > 100 and sum(waits) < 10, waits
+
+    replayed = subprocess.check_output([PROGRAM, *line.removeprefix("Replay with: ").split()])
+    with open("played.svg", "rb") as saved:
+        assert saved.read() == replayed
+    os.remove("played.svg")
+
+
+play(is_terminal=False)
+play(is_terminal=True)
+
+# What follows the last move is left for the next reader.
+rest = subprocess.check_output(
+    '"$PROGRAM" --line S --play amber > /dev/null; cat', shell=True, input=b"1-2\nthe rest\n"
+)
+assert rest == b"the rest\n"
