@@ -94,6 +94,23 @@ pub proof fn best_move_gives_nothing_away(position: Position, move: Move, margin
   margin_by_lead(next, next_margin, goal)
 }
 
+// A best move changes neither the favorite nor the margin.
+pub proof fn best_move_keeps_the_verdict(
+  game: Game,
+  move: Move,
+  next: Game,
+  was: Verdict,
+  now: Verdict,
+) {
+  require is_best(game.position, move), next.follows(game, move)
+  require is_exact(was, game), is_exact(now, next)
+  claim now.favorite == was.favorite and now.margin == was.margin
+
+  best_of_moves(game.position, :rivals)
+  verdict_by_lead(game, was)
+  verdict_by_lead(next, now)
+}
+
 // Whether all that a verdict says of a game is so.
 pub spec fn is_exact(verdict: Verdict, game: Game) -> Bool {
   (every team: Team {

@@ -112,3 +112,16 @@ proof fn help_never_hurts(position: Position) {
     help_never_hurts(position.after(move))
   }
 }
+
+// An exact verdict's favorite and margin can be read off the lead.
+internal proof fn verdict_by_lead(game: Game, verdict: Verdict) {
+  require is_exact(verdict, game)
+
+  spec lead = weld_worth * game.margin() + lead_to_come(game.position, :rivals)
+  claim (verdict.favorite == :amber) == (lead > 0)
+  claim verdict.margin == (lead.abs() + weld_worth / 2) / weld_worth
+
+  favorite_by_lead(game.position, game.margin())
+  margin_by_lead(game.position, game.margin(), verdict.margin)
+  margin_by_lead(game.position, game.margin(), verdict.margin + 1)
+}
