@@ -198,8 +198,13 @@ pub fn Replay.ending(self) -> Game {
 pub fn Replay.orders(self, beats_played: Int) -> List<Order> {
   require 0 <= beats_played <= @beats.size
 
+  claim result.size == choices_in(@beats[..beats_played])
+  claim spells_out(result, @beats, beats_played)
+
   var orders = List<Order>()
-  for beat in @beats[..beats_played] {
+  for index, beat in @beats[..beats_played] {
+    invariant orders.size == choices_in(@beats[..index]) and spells_out(orders, @beats, index)
+
     if beat.move is :bow(bow) { orders.push(:bow(bow)) }
   }
 
@@ -231,6 +236,52 @@ pub fn Replay.defeat(self) -> Defeat {
   }
 
   panic("a finished match has a loser")
+}
+
+// Orders that spell out a match's first beats are never refused before those have been played.
+pub proof fn orders_are_accepted(replay: Replay, played: Int, orders: [Order]) {
+  require 0 <= played <= replay.beats.size, spells_out(orders, replay.beats, played)
+  claim first_refused(replay.opening.position, orders, 0)
+    == first_refused(replay.game_after(played).position, orders, choices_in(replay.beats[..played]))
+
+  if played > 0 { orders_are_accepted(replay, played - 1, orders) }
+}
+
+// A match that obeys such orders begins with those very beats.
+pub proof fn orders_play_the_same_beats(
+  replay: Replay,
+  played: Int,
+  orders: [Order],
+  again: Replay,
+) {
+  require 0 <= played <= replay.beats.size, spells_out(orders, replay.beats, played)
+  require again.opening == replay.opening, obeys(again.beats, orders)
+  claim played <= again.beats.size and again.beats[..played] == replay.beats[..played]
+  claim again.opening_verdict == replay.opening_verdict
+
+  if played == 0 {
+    solver.verdict_by_lead(replay.opening, replay.opening_verdict)
+    solver.verdict_by_lead(again.opening, again.opening_verdict)
+  } else {
+    orders_play_the_same_beats(replay, played - 1, orders, again)
+    prove again.game_after(played - 1) == replay.game_after(played - 1)
+    prove played <= again.beats.size
+    spec (beat, twin) = (replay.beats[played - 1], again.beats[played - 1])
+    prove twin.move == beat.move
+    prove twin.after == beat.after
+    solver.verdict_by_lead(beat.after, beat.verdict)
+    solver.verdict_by_lead(twin.after, twin.verdict)
+    prove twin == beat
+  }
+}
+
+// Whether each bow that was chosen in the first beats has an order, in its turn.
+pub spec fn spells_out(orders: [Order], beats: [Beat], played: Int) -> Bool {
+  require 0 <= played <= beats.size
+
+  every index in 0..played {
+    if beats[index].move is :bow(bow) { orders.get(choices_in(beats[..index])) == :bow(bow) }
+  }
 }
 
 pub spec fn Replay.has_bow(self, beat: Int, station: Int, side: Side) -> Bool {
