@@ -58,6 +58,9 @@ type Refused { reason: Text }
 
 // Carries out a command, and returns what to print.
 fn answer(edit session: Session, edit solver: Solver, command: Str) -> Text fails Refused {
+  // A hint or a refused line leaves no trace.
+  claim if fails or command == "hint" { session == old session }
+
   if command == "hint" {
     return hints(edit solver, session.game()).map(hint => hint_line(hint)).join("")
   }

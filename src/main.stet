@@ -70,6 +70,10 @@ fn play(options: Options, edit solver: Solver) -> Replay {
 fn main() -> u8 {
   // Nothing is written unless the line and every move were accepted.
   claim before io.save_or_print(_, _) { play returned _ }
+  claim before converse(_, _, _) { play returned _ }
+
+  // Nor is a match saved that the person left unfinished.
+  claim before io.save_or_print(_, _) { not converse returned none and converse never failed }
   claim never uses files except [io.save_or_print]
 
   options = cli.read<Options>("nightshift") catch e { return cli.report(e) }
