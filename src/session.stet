@@ -145,7 +145,6 @@ pub proof fn orders_reproduce(session: Session, again: Replay) {
   if is_played_again {
     record.orders_play_the_same_beats(replay, played, orders, again)
     choices_grow(again.beats, played)
-    prove again.game_after(played) == replay.game_after(played)
     prove is_next_turn(session.players, again, orders.size, played)
   }
 }
