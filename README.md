@@ -6,6 +6,7 @@ an animated SVG broadcast, to open in a browser. Build it with `stet build`, and
     tmp/main --out match.svg                      # the solver plays both teams
     tmp/main --out match.svg 3-4 8-7 best 10-9    # your moves, and the solver finishes
     tmp/main --line SSSS.SS.S --report            # your own line, as text with the solver's verdicts
+    tmp/main --play amber --out match.svg         # play against the solver, a turn at a time
 
 `3-4` means that arm 3 bows to arm 4, and `best` leaves that turn to the solver. A line is up to 64
 slots from its front, with `S` for a sedan and a period for a gap. The longest take about a second.
@@ -27,6 +28,31 @@ If the reader of the printed result leaves early, as `head` does, the command ma
 - Once the last sedan has left, nobody starts a bow. Those still owed are made over the empty line.
 - More welds win, then more arms standing. If both are level, Amber loses for having started it.
 
+## Playing it yourself
+
+With `--play amber`, `--play cobalt` or `--play both`, you play those teams on standard input, after
+any listed moves, and the solver plays any other. The report's rows are printed as they're played,
+and when you have a bow to choose, so is the position:
+
+    Beat 3. Amber 1, Cobalt 1.
+     1<   3    5    7>   9
+    [S]  [.]  [S]  [S]  [.]
+     2    4    6x   8    10
+    Amber may bow: 3-2 3-4 5-4 5-6 9-8 9-10
+
+`x` marks a locked arm, `<` a bow owed toward lower numbers, and `>` one toward higher. Slots still
+to come follow the bays. Type one of these:
+
+- A move, or `best`, plays the turn.
+- `hint` gives the verdict after each allowed move, and marks the one that `best` would play.
+- `undo` takes back your latest typed move, and every beat since. It can be repeated.
+- `quit`, or the end of input, prints the arguments to resume with, and exits with 3.
+
+Anything else gets a reason on standard error, and changes nothing. The match ends with its result,
+each move that changed the favorite or the margin, and the arguments to replay it. With `--out` it's
+then saved, as a broadcast or with `--report` as a report. The line is solved once, before the first
+position, and each answer after that takes about a millisecond.
+
 ## The library
 
 src/duel/ is a package with the rules and the solver, and the compiler allows it no input or output.
@@ -41,7 +67,8 @@ Add it to another project with `stet add PATH/src/duel night/duel`, and then:
       Console.print("{solver.verdict(game).favorite.title} wins")
     }
 
-`Replay.play` records a whole match, and src/broadcast/ draws that record.
+`Replay.play` records a whole match, and src/broadcast/ draws that record. `Replay.play_with` takes a
+solver of yours, so that more matches on the same line cost next to nothing.
 
 ## What's proved
 
@@ -80,14 +107,33 @@ The record, which is what the picture and the report are made from:
 - There is always a team to name in the caption, and it's the one that loses. It can't win from the
   beat that is picked for the caption, and before that beat either team could.
 
-The proofs stop at the record. They are about runs that don't panic or run out of memory, and say
-nothing about how long the solver takes.
+A match played in person, before it's put into words:
+
+- It stops for the person exactly when their team has a bow to choose and the listed moves are used
+  up. The solver makes every other choice, with a best move.
+- A typed move is refused exactly when the rules forbid it. Otherwise it's the next beat's move, and
+  the earlier beats stay as they were.
+- Taking a move back restores everything as it was before that move. A hint or a refused line
+  changes nothing.
+- There is one hint for each legal move, its verdict is exact, and the marked one is the solver's.
+- The mistakes are exactly the beats that changed the favorite or the margin, in order, each with the
+  solver's move and both exact verdicts. A wait or the solver's own move is never one of them.
+- The bows that stand, given as listed moves, are accepted, play the same beats and stop at the same
+  turn. If the match is over, they make the very same record.
+- Play doesn't start after a refused argument, and no file is written if the person leaves early.
+
+The proofs stop at the record, the hints and the mistakes, and don't cover their text. They are about
+runs that don't panic or run out of memory, and say nothing about how long the solver takes.
 
 ## What's only tested
 
 - Reading a move such as `3-4`, the reason that a refusal gives, the exit codes, and that the record
   is what gets drawn or reported.
 - The report. Each row is compared with the record, over blundering matches of up to 64 slots.
+- The dialog of `--play`: which command a line means, and the text of the position, the hints, the
+  notice of defeat, the mistakes and the arguments. All of its output is compared with a plain model,
+  over random moves, hints, undos and forbidden moves on up to 64 slots, and the printed arguments are
+  run again. test/dialog.py plays 64 slots through pipes and on a terminal, and times the answers.
 - The picture. A small viewer in the tests works out what is on the screen at eight moments of each
   beat, for the solver's play and for blundering matches of up to 64 slots. The tests compare that
   with the record: each sedan's slot, each arm's pose and paint, the arm that each spark, warning and
