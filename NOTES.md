@@ -1,7 +1,11 @@
 # Notes
 
 ## Open questions about the spec
-None.
+- May the solver's favorite resign? For now it's refused, though the ticket gives `resign` to any team
+  on turn. The solver would go on to win the match for that team. Calling it the loser anyway would
+  break rules 6 and 11, since "Replay with:" can't list a resignation and would give the other winner,
+  and throwing the match would break rule 5. The alternative is a forfeit that overrides the score,
+  which needs an argument to replay it by, and a new meaning for "could still win" in rule 6.
 
 ## Rules that must always hold
 1. Every owed bow happens, on the very next beat, and a ripple stops only at a locked arm or the
@@ -18,6 +22,8 @@ None.
 10. An undone move, a hint or a refused line leaves no trace in the match.
 11. The arguments after "Resume with:" and "Replay with:" reproduce exactly the position or the match
     that was played.
+12. Once the program has said that a team resigns, that team loses the match.
+13. Resigning changes no beat that was already played.
 
 ## Other rules that a user would notice
 - A defeat is "certain" once no sequence of moves, by either team, lets that team win. Who wins under
@@ -52,9 +58,13 @@ With `--play`:
   With `--play both` it takes back one team's move at a time.
 - A mistake changes the verdict's favorite or its margin in welds. A move that only costs arms
   standing, or only makes a defeat certain, isn't one.
+- `resign` is refused, like any other refused line, exactly when the team on turn can force a win,
+  even on a tie-break. A team that is behind may resign before its defeat is certain.
+- Resigning doesn't itself make a defeat certain. The notice, the closing lines and the caption go by
+  the beats that the solver then plays, and the saved match doesn't mention the resignation.
 - The printed arguments give the line as it was given, and every chosen bow, with `best` spelled out.
   They leave out `--out` and `--report`.
 - Input that can't be read counts as its end, after a reason on standard error. Input that follows
-  the match's last move, or `quit`, is left unread.
+  the match's last move, `quit` or an accepted `resign` is left unread.
 - If the match can't be printed, it stops there with exit code 1, and no file is written.
 - On any line, an answer takes about a second at most.
