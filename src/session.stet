@@ -128,6 +128,16 @@ pub fn Session.undo(edit self) -> Bool {
   true
 }
 
+// Concedes for the team on turn, and lets the solver's finish stand. Returns false if that team is
+// the favorite, since the solver would win the match for it.
+pub fn Session.resign(edit self) -> Bool {
+  require not @is_over()
+
+  if @replay.defeat().loser != @game().position.turn { return false }
+  @played = @replay.beats.size
+  true
+}
+
 // `Replay.play` accepts a session's orders. Its match, `again`, begins with the same beats and
 // stops at the same turn, and if the session is over, it's the very same match.
 pub proof fn orders_reproduce(session: Session, again: Replay) {

@@ -55,3 +55,19 @@ test "undo takes back typed moves one by one, but never a listed one" {
   expect session.undo() and session == first
   expect not session.undo() and session == first
 }
+
+test "after a resignation, the solver finishes the match for both teams" {
+  var session = started(each(:amber, :both), "SSS.SS", "1-2 10-9")
+  expect session.resign() and session.is_over()
+  expect session.replay == Replay.play(Line.parse("SSS.SS"), orders("1-2 10-9"))
+  expect session.game().winner() == :cobalt
+}
+
+test "the favorite can't resign, and nothing changes" {
+  // Amber is ahead by 2, Cobalt by 1, Cobalt on a tie-break, and Cobalt can't even lose.
+  (pattern, listed) =
+    each(("SSS.SS", ""), ("SSS.SS", "1-2"), ("SSS.SS", "3-2"), ("...........S", "1-2"))
+  before = started(:both, pattern, listed)
+  var session = copy before
+  expect not session.resign() and session == before
+}
