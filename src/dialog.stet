@@ -73,10 +73,21 @@ fn answer(edit session: Session, edit solver: Solver, command: Str) -> Text fail
     return news(session, since: session.played)
   }
 
-  order = notation.parse_order(command)
-    else fail Refused { reason: "{notation.expected_order}, or hint, undo or quit" }
-
   since = session.played
+  if command == "resign" {
+    team = session.game().position.turn
+    if not session.resign() {
+      fail Refused {
+        reason: "{team.title} can't resign, since the solver would win the match for it",
+      }
+    }
+
+    return "{team.title} resigns.\n{news(session, since)}"
+  }
+
+  order = notation.parse_order(command)
+    else fail Refused { reason: "{notation.expected_order}, or hint, undo, resign or quit" }
+
   session.play(edit solver, order) catch refusal { fail Refused { reason: "{refusal.message}" } }
   news(session, since)
 }

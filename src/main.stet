@@ -19,7 +19,8 @@ const default_line = "SSSSS.SSSS.SSSSSSS.S"
 // A MOVE is 3-4, in which arm 3 bows to arm 4, or best, which leaves that turn to the solver.
 // Amber has the odd arms and goes first. When the moves run out, the solver plays both teams.
 //
-// With --play, you take over when the moves run out. On your turn, type a MOVE, hint, undo or quit.
+// With --play, you take over when the moves run out. On your turn, type a MOVE, hint, undo, resign
+// or quit. You can't resign while the solver's verdict favors you.
 data Options {
   moves: List<Text>,
   line: Text = default_line,  // the line from its front: S for a sedan, a period for a gap

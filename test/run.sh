@@ -3,6 +3,7 @@
 set -eu
 
 "$PROGRAM" --help | grep -q usage
+"$PROGRAM" --help | grep -q resign
 
 # The default match is well-formed XML, and the report agrees with its caption.
 "$PROGRAM" --out match.svg
