@@ -2,7 +2,7 @@
 import duel/hall { Bow }
 import server/scenarios { CommandResult, becomes_true, read_file, run_command, start_command }
 import ./matches { LineLength, random_pattern }
-import ./model { play_at_random }
+import ./model { play_at_random, resign_at_random }
 
 fn with_tool(scene: fn()) { scenarios.run(main, autostart: false, scene) }
 
@@ -782,6 +782,26 @@ test "random play agrees with a model, and its arguments reproduce it" (
       expect read_file("m") is none
       expect run_command(model.last_arguments()).stdout
         .ends_with("{model.position_text()}Resume with: {model.last_arguments()}\n")
+    }
+  })
+}
+
+test "random resignations agree with a model, and whoever resigns loses" (
+  length: LineLength,
+  players: Players,
+  seed: u32,
+) with scenarios {
+  set_time_limit(120s)
+  model = resign_at_random(random_pattern(length, seed), players.name, seed)
+  with_tool(() => {
+    result = run_command("{model.arguments} -o m", model.input)
+    expect result.exit_code == 0 and result.stdout == model.output
+    expect result.stderr.count("\n") == model.refusals
+    saved = read_file("m") else panic("the match wasn't saved")
+    expect saved == run_command(model.last_arguments()).stdout
+    if model.resigner is some(team) {
+      expect result.stdout.contains("{team.opponent().title} wins")
+      expect saved.contains(">{team.title} has lost.<")
     }
   })
 }

@@ -2,7 +2,7 @@
 // beat at a time, and shares only the library and the report's rows with the real thing.
 import random
 import duel/game { Game }
-import duel/hall { Bow, Line }
+import duel/hall { Bow, Line, Team }
 import duel/position { Move }
 import duel/replay { Beat, solver_move }
 import duel/solver { Solver, Verdict }
@@ -18,6 +18,7 @@ pub type Model {
   pub readonly input: Text = "",
   pub readonly output: Text = "",
   pub readonly refusals: Int = 0,
+  pub readonly resigner: Team? = none,
 }
 
 // Lists up to three moves, and then types up to `lines` lines, or fewer if the match ends.
@@ -26,6 +27,19 @@ pub fn play_at_random(pattern: Str, players: Str, lines: Int, seed: u32) -> Mode
   model.start(edit rng)
   for _ in 0..lines {
     if not model.is_over() { model.type_line(edit rng) }
+  }
+
+  model.finish()
+  model
+}
+
+// Types at random too, but tries to resign every few lines, until the match ends one way or
+// another.
+pub fn resign_at_random(pattern: Str, players: Str, seed: u32) -> Model {
+  var model = Model { pattern, players, solver: Solver.new() }, rng = random.new(seed)
+  model.start(edit rng)
+  while not model.is_over() {
+    if rng.below(5) == 0 { model.type_resign() } else { model.type_line(edit rng) }
   }
 
   model.finish()
@@ -168,6 +182,19 @@ fn Model.type_undo(edit self) {
   } else {
     @refusals += 1
   }
+}
+
+fn Model.type_resign(edit self) {
+  @input.add("resign\n")
+  team = @now().position.turn
+  if @verdict(@beats.size).favorite == team {
+    @refusals += 1
+    return
+  }
+
+  @resigner = team
+  @print("{team.title} resigns.")
+  while not @is_over() { @play(@best(@beats.size)) }
 }
 
 fn Model.type_hint(edit self) {

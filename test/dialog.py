@@ -76,3 +76,14 @@ rest = subprocess.check_output(
     '"$PROGRAM" --line S --play amber > /dev/null; cat', shell=True, input=b"1-2\nthe rest\n"
 )
 assert rest == b"the rest\n"
+
+# On the longest line, the favorite can't resign. Its opponent can, and nothing more is read.
+script = '"$PROGRAM" --line "$0" --play both --out resigned.svg > dialog.txt 2> reasons.txt; cat'
+rest = subprocess.check_output(["sh", "-c", script, LINE], input=b"resign\nbest\nresign\nthe rest\n")
+assert rest == b"the rest\n"
+with open("dialog.txt") as dialog, open("reasons.txt") as reasons, open("resigned.svg") as saved:
+    text, picture = dialog.read(), saved.read()
+    assert reasons.read().startswith("nightshift: Amber can't resign")
+assert "\nCobalt resigns.\n" in text and "\nAmber wins by " in text
+assert ">Cobalt has lost.<" in picture
+assert picture == subprocess.check_output([PROGRAM, "--line", LINE], text=True)
