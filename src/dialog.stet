@@ -61,6 +61,11 @@ fn answer(edit session: Session, edit solver: Solver, command: Str) -> Text fail
   // A hint or a refused line leaves no trace.
   claim if fails or command == "hint" { session == old session }
 
+  // A resignation ends the match, and the team that was on turn loses it.
+  claim if succeeds and command == "resign" {
+    session.is_over() and session.replay.defeat().loser == (old session).game().position.turn
+  }
+
   if command == "hint" {
     return hints(edit solver, session.game()).map(hint => hint_line(hint)).join("")
   }

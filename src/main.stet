@@ -9,7 +9,7 @@ import ./broadcast/broadcast { broadcast }
 import ./dialog { converse }
 import ./notation
 import ./report { report }
-import ./session { Players, Session }
+import ./session { Players, Session, solver_takes_over }
 
 // Under perfect play this one stays open until late, and has a nod that takes five beats to land.
 const default_line = "SSSSS.SSSS.SSSSSSS.S"
@@ -46,6 +46,7 @@ fn play(options: Options, edit solver: Solver) -> Replay {
   }
 
   claim if succeeds { Replay.play_with returned result }
+  claim if succeeds { solver_takes_over(result, options.moves.size) }
 
   // The command refuses nothing that the notation and the rules accept.
   claim if fails {

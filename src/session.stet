@@ -6,7 +6,7 @@ import duel/game { Game }
 import duel/hall { Team }
 import duel/position { Position, Refusal }
 import duel/replay as record { Beat, Order, Replay, choices_in }
-import duel/solver { Solver }
+import duel/solver { Solver, can_force_win }
 
 // The teams that a person plays.
 pub type Players = amber | cobalt | both
@@ -31,12 +31,18 @@ pub type Session {
   claim 0 <= @played <= @replay.beats.size
   claim @played == @replay.beats.size or is_asked(@players, @replay.beats[@played].before)
 
+  // The beats that don't stand yet are perfect play by both teams.
+  claim solver_finishes(@replay, @played)
+
 // Takes up a match that was played from `listed` orders, at the person's first turn after those.
 pub fn Session.new(players: Players, take replay: Replay, listed: Int) -> Session {
+  proved require solver_takes_over(replay, listed)
   claim result.players == players and result.replay == replay and result.previous is none
   claim is_next_turn(players, replay, listed, result.played)
 
-  Session { players, played: next_turn(players, replay, listed), replay, previous: none }
+  played = next_turn(players, replay, listed)
+  proof choices_grow(replay.beats, played)
+  Session { players, played, replay, previous: none }
 }
 
 // Counts the beats until the person has a bow to choose that none of the orders covers.
@@ -133,6 +139,25 @@ pub fn Session.undo(edit self) -> Bool {
 pub fn Session.resign(edit self) -> Bool {
   require not @is_over()
 
+  spec before = old self
+  spec game = before.replay.game_after(before.played)
+  spec team = game.position.turn
+
+  // It's refused exactly when the team can force a win, and then nothing changes.
+  claim result == not can_force_win(team, game.position, game.margin())
+  claim if not result { self == before }
+
+  // The earlier beats stay as they were, and the solver plays all the rest.
+  claim @replay.opening == before.replay.opening
+  claim @replay.beats[..before.played] == before.replay.beats[..before.played]
+  claim if result { @is_over() and solver_finishes(@replay, before.played) }
+
+  // The team that resigns loses, and it's the one that the caption names.
+  claim if result {
+    @replay.ending().winner() == team.opponent() and @replay.defeat().loser == team
+  }
+
+  proof favorite_wins(@replay, @played)
   if @replay.defeat().loser != @game().position.turn { return false }
   @played = @replay.beats.size
   true
@@ -159,6 +184,25 @@ pub proof fn orders_reproduce(session: Session, again: Replay) {
   }
 }
 
+// Once the solver plays both teams, the one that can force a win does win.
+proof fn favorite_wins(replay: Replay, played: Int) {
+  require 0 <= played <= replay.beats.size, solver_finishes(replay, played)
+  decreases replay.beats.size - played
+
+  spec game = replay.game_after(played)
+  claim every team: Team {
+    can_force_win(team, game.position, game.margin()) == (replay.ending().winner() == team)
+  }
+
+  if played < replay.beats.size {
+    favorite_wins(replay, played + 1)
+    spec beat = replay.beats[played]
+    spec was = if played == 0 { replay.opening_verdict } else { replay.beats[played - 1].verdict }
+    prove solver.is_best(game.position, beat.move)
+    solver.best_move_keeps_the_verdict(game, beat.move, beat.after, was, beat.verdict)
+  }
+}
+
 // Each choice uses up an order, and no beat gives one back.
 proof fn choices_grow(beats: [Beat], played: Int) {
   require 0 <= played <= beats.size
@@ -170,6 +214,20 @@ proof fn choices_grow(beats: [Beat], played: Int) {
     choices_in(beats[..index]) >= choices_in(beats[..played])
   }
 }
+
+// Whether each beat after the first `played` has one of the solver's best moves.
+pub spec fn solver_finishes(replay: Replay, played: Int) -> Bool {
+  every index in 0..replay.beats.size { index < played or is_played_best(replay.beats[index]) }
+}
+
+// Whether only best moves are played once this many orders are used up.
+pub spec fn solver_takes_over(replay: Replay, order_count: Int) -> Bool {
+  every index in 0..replay.beats.size {
+    choices_in(replay.beats[..index]) < order_count or is_played_best(replay.beats[index])
+  }
+}
+
+pub spec fn is_played_best(beat: Beat) -> Bool { solver.is_best(beat.before, beat.move) }
 
 pub spec fn is_asked(players: Players, position: Position) -> Bool {
   (players == :both or (players == :amber) == (position.turn == :amber))
