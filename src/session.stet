@@ -40,9 +40,7 @@ pub fn Session.new(players: Players, take replay: Replay, listed: Int) -> Sessio
   claim result.players == players and result.replay == replay and result.previous is none
   claim is_next_turn(players, replay, listed, result.played)
 
-  played = next_turn(players, replay, listed)
-  proof choices_grow(replay.beats, played)
-  Session { players, played, replay, previous: none }
+  Session { players, played: next_turn(players, replay, listed), replay, previous: none }
 }
 
 // Counts the beats until the person has a bow to choose that none of the orders covers.
@@ -198,7 +196,6 @@ proof fn favorite_wins(replay: Replay, played: Int) {
     favorite_wins(replay, played + 1)
     spec beat = replay.beats[played]
     spec was = if played == 0 { replay.opening_verdict } else { replay.beats[played - 1].verdict }
-    prove solver.is_best(game.position, beat.move)
     solver.best_move_keeps_the_verdict(game, beat.move, beat.after, was, beat.verdict)
   }
 }
