@@ -46,6 +46,8 @@ to come follow the bays. Type one of these:
 - A move, or `best`, plays the turn.
 - `hint` gives the verdict after each allowed move, and marks the one that `best` would play.
 - `undo` takes back your latest typed move, and every beat since. It can be repeated.
+- `resign` concedes for the team on turn, and the solver plays out the match for both teams. It's
+  refused while the solver's verdict favors that team, since the solver would go on to win for it.
 - `quit`, or the end of input, prints the arguments to resume with, and exits with 3.
 
 Anything else gets a reason on standard error, and changes nothing. The match ends with its result,
@@ -115,6 +117,8 @@ A match played in person, before it's put into words:
   the earlier beats stay as they were.
 - Taking a move back restores everything as it was before that move. A hint or a refused line
   changes nothing.
+- Resigning is refused exactly when the team on turn can force a win. Otherwise the earlier beats stay
+  as they were, best moves finish the match, and that team loses and is the one picked for the caption.
 - There is one hint for each legal move, its verdict is exact, and the marked one is the solver's.
 - The mistakes are exactly the beats that changed the favorite or the margin, in order, each with the
   solver's move and both exact verdicts. A wait or the solver's own move is never one of them.
@@ -131,9 +135,10 @@ runs that don't panic or run out of memory, and say nothing about how long the s
   is what gets drawn or reported.
 - The report. Each row is compared with the record, over blundering matches of up to 64 slots.
 - The dialog of `--play`: which command a line means, and the text of the position, the hints, the
-  notice of defeat, the mistakes and the arguments. All of its output is compared with a plain model,
-  over random moves, hints, undos and forbidden moves on up to 64 slots, and the printed arguments are
-  run again. test/dialog.py plays 64 slots through pipes and on a terminal, and times the answers.
+  notices of defeat and resignation, the mistakes and the arguments. All of its output is compared with
+  a plain model, over random moves, hints, undos, resignations and forbidden moves on up to 64 slots,
+  and the printed arguments are run again. test/dialog.py plays 64 slots through pipes and on a
+  terminal, times the answers, and checks that nothing is read after a resignation.
 - The picture. A small viewer in the tests works out what is on the screen at eight moments of each
   beat, for the solver's play and for blundering matches of up to 64 slots. The tests compare that
   with the record: each sedan's slot, each arm's pose and paint, the arm that each spark, warning and
