@@ -94,51 +94,55 @@ The solver:
 - Its best moves are exactly those that no legal move beats against perfect play, by welds and then
   by arms standing. None of them gives away a win or a margin that could have been forced.
 
-The record, which is what the picture and the report are made from:
+The record of a match, which the picture and the report are made from:
 
 - It starts from the given line, with no score, no lock and no debt. Each beat follows from the one
   before by a legal move, and the last one ends the match.
 - The listed moves are played in order, one for each turn with a bow to choose. Every other choice
   is a best move of the solver's.
 - A list of moves is refused exactly when one is forbidden on its turn or is left over at the end,
-  and the refusal has the number of the first such move. No file is written after a refusal, and
-  the command refuses no other line or move that it can read.
+  and the refusal has the number of the first such move.
+- The command accepts every other list that it can read, on any line that the rules accept. After a
+  refusal, no file is written and `--play` doesn't start.
 - A beat lists each bow that was made, once, and no other. Each recorded verdict is exact in its
   favorite, its margin and who is doomed.
-- A bow is traced back to the nod that began its ripple, and each bow between them was made.
+- Each owed bow is traced back to the chosen bow that began its chain, and each bow between them was
+  made.
 - There is always a team to name in the caption, and it's the one that loses. It can't win from the
   beat that is picked for the caption, and before that beat either team could.
 
-A match played in person, before it's put into words:
+A match played in person. These rules are proved of the code that keeps the match and gives advice.
+That `--play` hands it the right teams, moves and position, and obeys its answers, is only tested.
 
-- It stops for the person exactly when their team has a bow to choose and the listed moves are used
+- Play stops for the person exactly when their team has a bow to choose and the listed moves are used
   up. The solver makes every other choice, with a best move.
-- A typed move is refused exactly when the rules forbid it. Otherwise it's the next beat's move, and
-  the earlier beats stay as they were.
+- The person's move is refused exactly when the rules forbid it. Otherwise it's the next beat's move,
+  and the earlier beats stay as they were.
 - Taking a move back restores everything as it was before that move. A hint or a refused line
   changes nothing.
 - Resigning is refused exactly when the team on turn can force a win. Otherwise the earlier beats stay
   as they were, best moves finish the match, and that team loses and is the one picked for the caption.
-- There is one hint for each legal move, its verdict is exact, and the marked one is the solver's.
+- There is one hint for each legal move, its verdict is exact, and the marked one is what `best`
+  would play.
 - The mistakes are exactly the beats that changed the favorite or the margin, in order, each with the
   solver's move and both exact verdicts. A wait or the solver's own move is never one of them.
-- The bows that stand, given as listed moves, are accepted, play the same beats and stop at the same
-  turn. If the match is over, they make the very same record.
-- Play doesn't start after a refused argument, and no file is written if the person leaves early.
+- A match can be resumed or replayed. Listing the bows that were chosen, without any that were undone,
+  plays the same beats and stops at the same turn. If the match is over, it gives the same record.
 
-The proofs stop at the record, the hints and the mistakes, and don't cover their text. They are about
-runs that don't panic or run out of memory, and say nothing about how long the solver takes.
+No proof covers the printed text or the picture. The proofs are about runs that don't panic or run out
+of memory, and say nothing about how long the solver takes.
 
 ## What's only tested
 
 - Reading a move such as `3-4`, the reason that a refusal gives, the exit codes, and that the record
   is what gets drawn or reported.
+- That no file is written if the person leaves before the match ends.
 - The report. Each row is compared with the record, over blundering matches of up to 64 slots.
-- The dialog of `--play`: which command a line means, and the text of the position, the hints, the
-  notices of defeat and resignation, the mistakes and the arguments. All of its output is compared with
-  a plain model, over random moves, hints, undos, resignations and forbidden moves on up to 64 slots,
-  and the printed arguments are run again. test/dialog.py plays 64 slots through pipes and on a
-  terminal, times the answers, and checks that nothing is read after a resignation.
+- The dialog of `--play`: that each typed line does what it says, and the text of the position, the
+  hints, the notices of defeat and resignation, the mistakes and the arguments. All of its output is
+  compared with a plain model, over random moves, hints, undos, resignations and forbidden moves on up
+  to 64 slots, and the printed arguments are run again. test/dialog.py plays 64 slots through pipes and
+  on a terminal, times the answers, and checks that nothing is read after a resignation.
 - The picture. A small viewer in the tests works out what is on the screen at eight moments of each
   beat, for the solver's play and for blundering matches of up to 64 slots. The tests compare that
   with the record: each sedan's slot, each arm's pose and paint, the arm that each spark, warning and
