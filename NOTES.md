@@ -1,11 +1,7 @@
 # Notes
 
 ## Open questions about the spec
-- May the solver's favorite resign? For now it's refused, though the ticket gives `resign` to any team
-  on turn. The solver would go on to win the match for that team. Calling it the loser anyway would
-  break rules 6 and 11, since "Replay with:" can't list a resignation and would give the other winner,
-  and throwing the match would break rule 5. The alternative is a forfeit that overrides the score,
-  which needs an argument to replay it by, and a new meaning for "could still win" in rule 6.
+None.
 
 ## Rules that must always hold
 1. Every owed bow happens, on the very next beat, and a ripple stops only at a locked arm or the
@@ -59,7 +55,8 @@ With `--play`:
 - A mistake changes the verdict's favorite or its margin in welds. A move that only costs arms
   standing, or only makes a defeat certain, isn't one.
 - `resign` is refused, like any other refused line, exactly when the team on turn can force a win,
-  even on a tie-break. A team that is behind may resign before its defeat is certain.
+  even on a tie-break. There is no forfeit. A team that is behind may resign before its defeat is
+  certain.
 - Resigning doesn't itself make a defeat certain. The notice, the closing lines and the caption go by
   the beats that the solver then plays, and the saved match doesn't mention the resignation.
 - The printed arguments give the line as it was given, and every chosen bow, with `best` spelled out.
