@@ -805,3 +805,14 @@ test "random resignations agree with a model, and whoever resigns loses" (
     }
   })
 }
+
+test "Ctrl-C gives the arguments to resume with" with scenarios {
+  with_tool(() => {
+    tool = start_command("--line SSSS.SS --play amber")
+    tool.type_text("5-4\n")
+    expect becomes_true(1s, () => tool.stdout().contains("Beat 3."))
+    tool.signal(:int)
+    expect tool.wait_for_exit(1s) == 130
+    expect tool.stdout().ends_with("9-10\n\nResume with: --line SSSS.SS --play amber 5-4 6-7\n")
+  })
+}
