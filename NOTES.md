@@ -20,6 +20,8 @@ None.
     that was played.
 12. Once the program has said that a team resigns, that team loses the match.
 13. Resigning changes no beat that was already played.
+14. A match that is left unfinished, by `quit`, the end of input or a signal, creates and changes no
+    file.
 
 ## Other rules that a user would notice
 - A defeat is "certain" once no sequence of moves, by either team, lets that team win. Who wins under
@@ -63,5 +65,8 @@ With `--play`:
   They leave out `--out` and `--report`.
 - Input that can't be read counts as its end, after a reason on standard error. Input that follows
   the match's last move, `quit` or an accepted `resign` is left unread.
+- A signal that comes while an answer is worked out or printed counts as coming just after it. If
+  nobody is reading the output, the signal ends the program a second later, with no "Resume with:".
+  A signal that was ignored at the start, as under `nohup`, stays ignored.
 - If the match can't be printed, it stops there with exit code 1, and no file is written.
 - On any line, an answer takes about a second at most.

@@ -49,6 +49,8 @@ to come follow the bays. Type one of these:
 - `resign` concedes for the team on turn, and the solver plays out the match for both teams. It's
   refused while the solver's verdict favors that team, since the solver would go on to win for it.
 - `quit`, or the end of input, prints the arguments to resume with, and exits with 3.
+- Ctrl-C, or a terminate or hangup signal, prints a line break and those arguments, and the program
+  ends by that signal. A half-typed line is ignored.
 
 Anything else gets a reason on standard error, and changes nothing. The match ends with its result,
 each move that changed the favorite or the margin, and the arguments to replay it. With `--out` it's
@@ -137,6 +139,8 @@ of memory, and say nothing about how long the solver takes.
 - Reading a move such as `3-4`, the reason that a refusal gives, the exit codes, and that the record
   is what gets drawn or reported.
 - That no file is written if the person leaves before the match ends.
+- Signals. The output is compared with the model's at random positions, and test/signals.py sends real
+  ones, also on a terminal and when the output is closed or stuck.
 - The report. Each row is compared with the record, over blundering matches of up to 64 slots.
 - The dialog of `--play`: that each typed line does what it says, and the text of the position, the
   hints, the notices of defeat and resignation, the mistakes and the arguments. All of its output is

@@ -1,6 +1,8 @@
 // Plays a match with a person, on standard input and output.
 import io
+import sockets
 import system
+import tasks
 import unicode
 import duel/replay { Beat, Replay }
 import duel/solver { Solver }
@@ -10,42 +12,61 @@ import ./notation { move_text }
 import ./report { beat_row, closing_lines, opening_rows, verdict_text }
 import ./session { Session }
 
-// Returns the finished match, or none if the person left before its end. `pattern` is the line as
-// it was given. Output isn't buffered, so all of it has appeared before each wait for input.
+// How long a signal waits for output that nobody is reading, before it ends the program anyway.
+const signal_grace = 1s
+
+// Returns the finished match, or none if the person left before its end. After a signal it returns
+// none too, and that signal ends the program. `pattern` is the line as it was given.
 pub fn converse(take session: Session, edit solver: Solver, pattern: Str) -> Replay? {
-  io.write_stdout(
-    opening_rows(session.replay) + announcement(session.replay, 0) + news(session, since: 0)
-  )
+  (_, received) = sockets.until_signal([:int, :term, :hup], signal_grace, () => {
+    take_turns(edit session, edit solver)
+    if not session.is_over() { say_how_to_resume(session, pattern) }
+  })
 
+  if received is some(signal) {
+    Signals.exit_with_signal(signal)
+    return none
+  }
+
+  if not session.is_over() { return none }
+  say(closing_lines(session.replay))
+  say(mistake_lines(mistakes(edit solver, session.replay)))
+  say("Replay with: {arguments("--line {pattern}", session)}\n")
+  session.replay
+}
+
+// Plays until the match is over or the person leaves.
+fn take_turns(edit session: Session, edit solver: Solver) {
+  say(opening_rows(session.replay) + announcement(session.replay, 0) + news(session, since: 0))
   while not session.is_over() {
-    command = read_command() else "quit"
-    if command == "quit" {
-      options = "--line {pattern} --play {session.players.name}"
-      io.write_stdout("Resume with: {arguments(options, session)}\n")
-      return none
-    }
-
+    command = read_command() else return
+    if command == "quit" { return }
     reply = answer(edit session, edit solver, command) catch e {
       io.print_error("nightshift: {e.reason}")
       continue
     }
 
-    io.write_stdout(reply)
+    say(reply)
   }
-
-  io.write_stdout(closing_lines(session.replay))
-  io.write_stdout(mistake_lines(mistakes(edit solver, session.replay)))
-  io.write_stdout("Replay with: {arguments("--line {pattern}", session)}\n")
-  session.replay
 }
 
-// Returns the next line that isn't blank, or none at the end of input. It doesn't read ahead, so
-// whatever follows the match is left for the next program.
+fn say_how_to_resume(session: Session, pattern: Str) {
+  // A signal may leave the cursor after a half-typed line, or a ^C.
+  line_break = if tasks.is_canceled() { "\n" } else { "" }
+  options = "--line {pattern} --play {session.players.name}"
+  say("{line_break}Resume with: {arguments(options, session)}\n")
+}
+
+// Prints even after a signal. It isn't buffered, so all of it has appeared before a wait for input.
+fn say(text: Str) { as_cleanup(() => io.write_stdout(text)) }
+
+// Returns the next line that isn't blank, or none at the end of input or after a signal. It doesn't
+// read ahead, so whatever follows the match is left for the next program.
 fn read_command() -> Text? {
   loop {
     line = io.read_stdin_line(system.no_limit) catch e {
       // The person still gets the arguments to resume with.
-      io.print_error("nightshift: {e}")
+      if e.reason != :canceled { io.print_error("nightshift: {e}") }
       return none
     }
 

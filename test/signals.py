@@ -7,7 +7,7 @@ import signal
 import subprocess
 import termios
 import time
-from subprocess import PIPE
+from subprocess import PIPE, STDOUT
 
 COMMAND = [os.environ["PROGRAM"], "--line", "SSSS.SS", "--play", "amber", "--out", "match.svg"]
 SIGNALS = [signal.SIGINT, signal.SIGTERM, signal.SIGHUP]
@@ -61,14 +61,14 @@ def with_the_end_of_input(number):
 
 
 def with_closed_output(number):
-    tool = at_second_position()
+    tool = at_second_position(stderr=STDOUT)
     tool.stdout.close()
     tool.send_signal(number)
     check_end(tool, number)
 
 
 def with_output_that_nobody_reads(number):
-    tool = at_second_position()
+    tool = at_second_position(stderr=STDOUT)
     tool.stdin.write(b"hint\n" * 5000)
     time.sleep(0.5)
     tool.send_signal(number)
