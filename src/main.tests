@@ -89,7 +89,9 @@ test "leaving early gives the arguments to resume with, and writes no file" with
   with_tool(() => {
     result = run_command("--play both --report -o m", input)
     expect result.exit_code == 3 and result.stderr == "" and read_file("m") is none
-    expect result.stdout.ends_with("\nResume with: --line SSSSS.SSSS.SSSSSSS.S --play both\n")
+    expect result.stdout.ends_with(
+      "\nResume with: --line SSSSS.SSSS.SSSSSSS.S --play both --report --out m\n"
+    )
   })
 }
 
@@ -229,7 +231,7 @@ test "an undone defeat is announced again, and nothing after quit is played" wit
       [S]  [.]  [S]  [S]  [.]
        2    4    6x   8    10
       Amber may bow: 3-2 3-4 5-4 5-6 9-8 9-10
-      Resume with: --line SSS.SS --play amber 5-6 2-1
+      Resume with: --line SSS.SS --play amber --out match.svg 5-6 2-1
 
       """
     expect read_file("match.svg") is none
@@ -856,5 +858,27 @@ test "a signal creates and changes no file" with scenarios {
     tool.signal(signal)
     expect tool.wait_for_exit(100ms) == 128 + signal.number
     expect read_file("old") == "an earlier match" and read_file("new") is none
+  })
+}
+
+test "the arguments to resume with keep --report and --out" with scenarios {
+  (given, input, resumed) = each(
+    (
+      "--line SSS --play both --out match.svg",
+      "3-4\nquit\n",
+      "SSS --play both --out match.svg 3-4",
+    ),
+    (
+      `-o "night's end.txt" --report --play amber --line SSSS.SS`,
+      "5-4\n",
+      `SSSS.SS --play amber --report --out 'night'\''s end.txt' 5-4 6-7`,
+    ),
+    ("--line SSS --play amber --out=-x.svg", "quit\n", "SSS --play amber --out ./-x.svg"),
+    ("--line SSS --play cobalt --report", "quit\n", "SSS --play cobalt --report 5-6"),
+  )
+  with_tool(() => {
+    result = run_command(given, input)
+    expect result.exit_code == 3 and result.stderr == ""
+    expect result.stdout.ends_with("\nResume with: --line {resumed}\n")
   })
 }
