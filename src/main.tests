@@ -1,4 +1,5 @@
 // These tests run the real main on a simulated machine.
+import shlex
 import unix { SignalKind }
 import duel/hall { Bow }
 import server/scenarios {
@@ -775,9 +776,9 @@ test "random play agrees with a model, and its arguments reproduce it" (
 ) with scenarios {
   set_time_limit(120s)
   pattern = random_pattern(length, seed)
-  model = play_at_random(pattern, players.name, lines: seed % 61, seed: seed)
+  model = play_at_random(pattern, players.name, seed % 61, seed, options: " --report --out m")
   with_tool(() => {
-    result = run_command("{model.arguments} --report -o m", model.input)
+    result = run_command(model.arguments, model.input)
     expect result.stdout == model.output
     expect result.stderr.count("\n") == model.refusals
     expect result.exit_code == if model.is_over() { 0 } else { 3 }
@@ -832,7 +833,8 @@ test "a signal at any position prints what quit would, whatever is half typed" (
 ) with scenarios {
   signal: SignalKind = each(:int, :term, :hup)
   half_typed = ["", "best", "undo", "resign", "quit", "3-"][seed / 7 % 6]
-  model = play_at_random(random_pattern(length, seed), players.name, lines: seed % 7, seed: seed)
+  model =
+    play_at_random(random_pattern(length, seed), players.name, seed % 7, seed, options: " --out m")
   (played, some(arguments)) = model.output.cut_text("Resume with: ") else return
   with_tool(() => {
     tool = start_command(model.arguments, has_terminal: has_terminal)
@@ -880,5 +882,45 @@ test "the arguments to resume with keep --report and --out" with scenarios {
     result = run_command(given, input)
     expect result.exit_code == 3 and result.stderr == ""
     expect result.stdout.ends_with("\nResume with: --line {resumed}\n")
+  })
+}
+
+// Much of this means something to a shell, or to the command itself.
+const name_pieces: List<Text> = [
+  "a", "Z9", "_", ".svg", "-", "--report", " ", "'", "\"", "\\", "$HOME", "`", "*", "~", "#", "=",
+  ";", "!", "+", "é", "夜", "\t", "\n",
+]
+
+type NamePieces = List<u8> where 1 <= it.size <= 5
+
+test "a match that is left and resumed saves just what it would have saved in one sitting" (
+  pieces: NamePieces,
+  is_report: Bool,
+  players: Players,
+) with scenarios {
+  name = pieces.map(piece => name_pieces[piece % name_pieces.size]).join("")
+  if name == "-" { return }  // The command refuses this one.
+  format = if is_report { "--report" } else { "" }
+  with_tool(() => {
+    var arguments = "{shlex.quote("--out={name}")} {format} --play {players.name} --line SSSSSS"
+    for _ in 0..2 {
+      left = run_command(arguments, input: "best\nquit\n")
+      expect left.exit_code == 3 and left.stderr == "" and read_file(name) is none
+      arguments = left.stdout.cut_text("Resume with: ").1 else panic("there are no arguments")
+    }
+
+    expect run_command(arguments, input: "best\n".repeat(6)).exit_code == 0
+    expect read_file(name) == run_command("--line SSSSSS {format}").stdout
+  })
+}
+
+test "on a terminal, a name with a control character is left out, with a warning" with scenarios {
+  name = each("a\tb", "a\rb", "a\u{1b}[2Jb")
+  with_tool(() => {
+    tool = start_command("--line S --play amber --report -o '{name}'", has_terminal: true)
+    tool.type_text("quit\n")
+    expect tool.wait_for_exit(1s) == 3
+    expect tool.stdout().lines().has("Resume with: --line S --play amber --report")
+    expect tool.stdout().contains("nightshift: --out is left out")
   })
 }

@@ -11,6 +11,7 @@ import ./report { beat_row, result_text, verdict_text }
 pub type Model {
   pattern: Text,
   players: Text,
+  options: Text = "",  // What follows the team in the arguments, with a space before each word.
   solver: Solver,
   beats: List<Beat> = [],
   typed: List<Int> = [],  // How many beats came before each typed move that stands.
@@ -22,8 +23,14 @@ pub type Model {
 }
 
 // Lists up to three moves, and then types up to `lines` lines, or fewer if the match ends.
-pub fn play_at_random(pattern: Str, players: Str, lines: Int, seed: u32) -> Model {
-  var model = Model { pattern, players, solver: Solver.new() }, rng = random.new(seed)
+pub fn play_at_random(
+  pattern: Str,
+  players: Str,
+  lines: Int,
+  seed: u32,
+  options: Str = "",
+) -> Model {
+  var model = Model { pattern, players, options, solver: Solver.new() }, rng = random.new(seed)
   model.start(edit rng)
   for _ in 0..lines {
     if not model.is_over() { model.type_line(edit rng) }
@@ -81,7 +88,7 @@ fn Model.any_move(self, edit rng: random.Rng) -> Move {
 }
 
 fn Model.start(edit self, edit rng: random.Rng) {
-  @arguments = "--line {@pattern} --play {@players}"
+  @arguments = "--line {@pattern} --play {@players}{@options}"
   verdict = @verdict(0)
   @print("beat  bays   move          score    solver                 owed bows")
   @print("   0                       0-0      {verdict_text(verdict)}")
@@ -208,7 +215,8 @@ fn Model.type_hint(edit self) {
 // The arguments that are printed last.
 pub fn Model.last_arguments(self) -> Text {
   bows = @beats.filter(beat => beat.move != :wait).map(beat => " {word(beat.move)}").join("")
-  if @is_over() { "--line {@pattern}{bows}" } else { "--line {@pattern} --play {@players}{bows}" }
+  if @is_over() { return "--line {@pattern}{bows}" }
+  "--line {@pattern} --play {@players}{@options}{bows}"
 }
 
 fn Model.finish(edit self) {

@@ -87,3 +87,24 @@ with open("dialog.txt") as dialog, open("reasons.txt") as reasons, open("resigne
 assert "\nCobalt resigns.\n" in text and "\nAmber wins by " in text
 assert ">Cobalt has lost.<" in picture
 assert picture == subprocess.check_output([PROGRAM, "--line", LINE], text=True)
+
+
+def quit_with_name(name):
+    """Returns the arguments to resume with, and what was said on standard error."""
+    command = [PROGRAM, "--line", "SS", "--play", "both", "--report", b"--out=" + name]
+    left = subprocess.run(command, input=b"3-2\nquit\n", capture_output=True)
+    assert left.returncode == 3
+    return left.stdout.split(b"Resume with: ")[1], left.stderr
+
+
+# A real shell reads the name back. U+10FEFF is how the runtime would show a byte that isn't UTF-8.
+os.mkdir("names")
+os.chdir("names")
+for name in [bytes(range(1, 128)).replace(b"/", b""), b"-it's", b"~", "é\U0010feff".encode()]:
+    arguments, warning = quit_with_name(name)
+    subprocess.run(["sh", "-c", b'"$PROGRAM" > /dev/null ' + arguments], input=b"4-3\n", check=True)
+    assert os.listdir(b".") == [name] and not warning
+    os.remove(name)
+
+arguments, warning = quit_with_name(b"caf\xe9.txt")
+assert arguments == b"--line SS --play both --report 3-2\n" and b"--out is left out" in warning
