@@ -17,7 +17,7 @@ None.
 9. The position shown to a person offers exactly the legal moves, and every hint and mistake is exact.
 10. An undone move, a hint or a refused line leaves no trace in the match.
 11. The arguments after "Resume with:" and "Replay with:" reproduce exactly the position or the match
-    that was played.
+    that was played, and finishing a resumed match saves what was first asked for.
 12. Once the program has said that a team resigns, that team loses the match.
 13. Resigning changes no beat that was already played.
 14. A match that is left unfinished, by `quit`, the end of input or a signal, creates and changes no
@@ -62,7 +62,13 @@ With `--play`:
 - Resigning doesn't itself make a defeat certain. The notice, the closing lines and the caption go by
   the beats that the solver then plays, and the saved match doesn't mention the resignation.
 - The printed arguments give the line as it was given, and every chosen bow, with `best` spelled out.
-  They leave out `--out` and `--report`.
+  "Replay with:" leaves out `--out` and `--report`.
+- "Resume with:" has `--report` and then `--out FILE` between the team and the moves, each if it was
+  given. A name that begins with a dash gets `./`, and one with anything but ASCII letters, digits,
+  `.`, `_`, `-` and `/` goes in single quotes, with each `'` written as `'\''`.
+- A name can't be printed exactly if it isn't UTF-8, or if the output is a terminal and the name has a
+  control character or a mark that changes the direction of text. `--out` is then left out, and
+  standard error says so.
 - Input that can't be read counts as its end, after a reason on standard error. Input that follows
   the match's last move, `quit` or an accepted `resign` is left unread.
 - A signal that comes while an answer is worked out or printed counts as coming just after it. If

@@ -48,7 +48,8 @@ to come follow the bays. Type one of these:
 - `undo` takes back your latest typed move, and every beat since. It can be repeated.
 - `resign` concedes for the team on turn, and the solver plays out the match for both teams. It's
   refused while the solver's verdict favors that team, since the solver would go on to win for it.
-- `quit`, or the end of input, prints the arguments to resume with, and exits with 3.
+- `quit`, or the end of input, prints the arguments to resume with, and exits with 3. They keep
+  `--report` and `--out`, quoted for a shell. You're warned if the file's name can't be printed.
 - Ctrl-C, or a terminate or hangup signal, prints a line break and those arguments, and the program
   ends by that signal. A half-typed line is ignored.
 
@@ -139,6 +140,7 @@ of memory, and say nothing about how long the solver takes.
 - Reading a move such as `3-4`, the reason that a refusal gives, the exit codes, and that the record
   is what gets drawn or reported.
 - That no file is written if the person leaves before the match ends.
+- That a resumed match is saved as it was first asked for, under random names full of shell syntax.
 - Signals. The output is compared with the model's at random positions, and test/signals.py sends real
   ones, also on a terminal and when the output is closed or stuck.
 - The report. Each row is compared with the record, over blundering matches of up to 64 slots.

@@ -6,7 +6,7 @@ import duel/hall { Line }
 import duel/replay { Order, Replay }
 import duel/solver { Solver }
 import ./broadcast/broadcast { broadcast }
-import ./dialog { converse }
+import ./dialog { Given, converse }
 import ./notation
 import ./report { report }
 import ./session { Players, Session, solver_takes_over }
@@ -86,7 +86,8 @@ fn main() -> u8 {
 
   if options.play is some(players) {
     session = Session.new(players, replay, listed: options.moves.size)
-    finished = converse(session, edit solver, options.line) catch e {
+    given = Given { pattern: options.line, is_report: options.report, out: options.out }
+    finished = converse(session, edit solver, given) catch e {
       return io.report(1, "nightshift: {e}")
     }
 

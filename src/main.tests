@@ -921,6 +921,6 @@ test "on a terminal, a name with a control character is left out, with a warning
     tool.type_text("quit\n")
     expect tool.wait_for_exit(1s) == 3
     expect tool.stdout().lines().has("Resume with: --line S --play amber --report")
-    expect tool.stdout().contains("nightshift: --out is left out")
+    expect tool.stderr().starts_with("nightshift: --out is left out")
   })
 }
