@@ -924,3 +924,25 @@ test "on a terminal, a name with a control character is left out, with a warning
     expect tool.stderr().starts_with("nightshift: --out is left out")
   })
 }
+
+test "--play refuses a folder, or a name in a missing one, before it starts" with scenarios {
+  with_tool(() => {
+    write_file("saved/keep.txt", "keep\n")
+    input = "best\nbest\nbest\n"
+    expect run_command("--line SSS --play both --out nodir/x.svg", input) == CommandResult {
+      exit_code: 1,
+      stderr: "nightshift: \"nodir/x.svg\": no such file or folder\n",
+    }
+
+    expect run_command("--line SSS --play both --out saved", input)
+      == CommandResult { exit_code: 1, stderr: "nightshift: \"saved\": it's a folder\n" }
+    expect run_command("--line SSS --play both --out nodir/x.svg 2-3", input)
+      == refusal("move 1 (2-3): that arm's team isn't on turn")
+
+    result = run_command("--line SSS --play both --out saved/match.svg 3-4", input: "best\nbest\n")
+    expect result.exit_code == 0
+      and result.stdout.ends_with("\nReplay with: --line SSS 3-4 2-1 3-4\n")
+    expect read_file("saved/match.svg") == run_command("--line SSS 3-4 2-1 3-4").stdout
+    expect read_file("saved/keep.txt") == "keep\n"
+  })
+}
