@@ -3,7 +3,7 @@ import shlex
 import unix { SignalKind }
 import duel/hall { Bow }
 import server/scenarios {
-  CommandResult, becomes_true, read_file, run_command, start_command, write_file,
+  CommandResult, becomes_true, main_host, read_file, run_command, start_command, write_file,
 }
 import ./matches { LineLength, random_pattern }
 import ./model { play_at_random, resign_at_random }
@@ -944,5 +944,25 @@ test "--play refuses a folder, or a name in a missing one, before it starts" wit
       and result.stdout.ends_with("\nReplay with: --line SSS 3-4 2-1 3-4\n")
     expect read_file("saved/match.svg") == run_command("--line SSS 3-4 2-1 3-4").stdout
     expect read_file("saved/keep.txt") == "keep\n"
+  })
+}
+
+test "--play starts exactly when its match could be saved, and touches nothing to find out"
+    with scenarios {
+  name = each("", "folder/", "folder/../", "file/", "missing/", "missing/../")
+    + each("folder", "file", "new", ".", "..")
+    + each("", "/")
+  with_tool(() => {
+    write_file("file", "an earlier match")
+    write_file("folder/file", "another")
+    changes = main_host().edit_disk(disk => disk.changes_tried)
+    left = run_command("--line S --play amber --report --out {name}", input: "quit\n")
+    expect main_host().edit_disk(disk => disk.changes_tried) == changes
+
+    if run_command("--line S --report --out {name}").exit_code == 0 {
+      expect left.exit_code == 3 and left.stderr == ""
+    } else {
+      expect left.exit_code == 1 and left.stdout == "" and left.stderr.contains("folder")
+    }
   })
 }

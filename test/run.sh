@@ -22,3 +22,24 @@ code=0
 [ "$code" = 2 ]
 grep -q "isn't on turn" err
 cmp match.svg before.svg
+
+# --play refuses a link to a folder before it reads anything.
+ln -s . here
+echo best | { "$PROGRAM" --line S --play amber --out here 2> err || echo "exit $?"; cat; } > out
+printf 'exit 1\nbest\n' | diff - out
+grep -q folder err
+
+# It doesn't open a named pipe until it has a match to save. That would wait for a reader, or end
+# the reader's input.
+mkfifo pipe
+echo quit | timeout 20 "$PROGRAM" --line S --play amber --out pipe | grep -q '^Resume with: '
+timeout 20 cat pipe > piped &
+echo 1-2 | timeout 20 "$PROGRAM" --line S --play amber --report --out pipe > /dev/null
+wait
+"$PROGRAM" --line S --report 1-2 | cmp - piped
+
+# Devices and descriptors are still accepted.
+for name in /dev/null /dev/stdout /dev/stderr /dev/fd/3; do
+  echo 1-2 | "$PROGRAM" --line S --play amber --report --out "$name" > /dev/null 2> err 3> third
+done
+cmp piped third
