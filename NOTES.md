@@ -48,6 +48,9 @@ None.
   line has carried it out of the first bay.
 
 With `--play`:
+- An `--out` that is a folder, or whose folder doesn't exist, exits with 1 before anything is printed
+  or read, but after a bad line or move. A name that ends in `/` is always one of those. The check
+  changes nothing, and other failures, such as a read-only folder, may come at the save.
 - A person is asked whenever their team has a bow to choose, even if it has only one.
 - A defeat is announced right after the row on which it becomes certain, even row 0, and again if
   that is undone and it becomes certain again.

@@ -55,8 +55,9 @@ to come follow the bays. Type one of these:
 
 Anything else gets a reason on standard error, and changes nothing. The match ends with its result,
 each move that changed the favorite or the margin, and the arguments to replay it. With `--out` it's
-then saved, as a broadcast or with `--report` as a report. The line is solved once, before the first
-position, and each answer after that takes about a millisecond.
+then saved, as a broadcast or with `--report` as a report. If that name is a folder, or its folder
+doesn't exist, you're told before play starts. The line is solved once, before the first position,
+and each answer after that takes about a millisecond.
 
 ## The library
 
@@ -139,7 +140,7 @@ of memory, and say nothing about how long the solver takes.
 
 - Reading a move such as `3-4`, the reason that a refusal gives, the exit codes, and that the record
   is what gets drawn or reported.
-- That no file is written if the person leaves before the match ends.
+- That no file is written if the person leaves before the match ends, and the early check of `--out`.
 - That a resumed match is saved as it was first asked for, under random names full of shell syntax.
 - Signals. The output is compared with the model's at random positions, and test/signals.py sends real
   ones, also on a terminal and when the output is closed or stuck.

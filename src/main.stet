@@ -69,6 +69,22 @@ fn play(options: Options, edit solver: Solver) -> Replay {
   }
 }
 
+// Fails if the name is a folder, its folder doesn't exist, or it can't be looked up. This never
+// opens the file itself, which may be a pipe. Any other trouble is left for the save to report.
+fn check_destination(path: Path) {
+  if io.stat(path) is some(stat) {
+    if stat.kind == :folder { fail io.error(path, :is_folder) }
+    return
+  }
+
+  if path.display().ends_with("/") { fail io.error(path, :missing) }
+
+  // The limits don't cover the folder, so `io.stat` would be denied it.
+  if FileInfo.open_parent(path, :read) is :failed(reason) and reason is :missing | :not_folder {
+    fail io.error(path, reason)
+  }
+}
+
 fn main() -> u8 {
   // Nothing is written unless the line and every move were accepted.
   claim before io.save_or_print(_, _) { play returned _ }
@@ -76,7 +92,7 @@ fn main() -> u8 {
 
   // Nor is a match saved that the person left unfinished.
   claim before io.save_or_print(_, _) { not converse returned none and converse never failed }
-  claim never uses files except [io.save_or_print]
+  claim never uses files except [io.save_or_print, io.stat, FileInfo.open_parent]
 
   options = cli.read<Options>("nightshift") catch e { return cli.report(e) }
   var solver = Solver.new()
@@ -85,6 +101,10 @@ fn main() -> u8 {
   }
 
   if options.play is some(players) {
+    if options.out is some(out) {
+      check_destination(out.path()) catch e { return io.report(1, "nightshift: {e}") }
+    }
+
     session = Session.new(players, replay, listed: options.moves.size)
     given = Given { pattern: options.line, is_report: options.report, out: options.out }
     finished = converse(session, edit solver, given) catch e {

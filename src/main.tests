@@ -79,9 +79,10 @@ test "a match played in person is saved as its replay arguments would save it" w
 
 test "a failed save comes after the replay arguments" with scenarios {
   with_tool(() => {
-    result = run_command("--line S --play amber -o missing/m", input: "1-2\n")
+    main_host().edit_disk(disk => { disk.free_bytes = 0 })
+    result = run_command("--line S --play amber -o m.svg", input: "1-2\n")
     expect result.exit_code == 1 and result.stdout.ends_with("\nReplay with: --line S 1-2\n")
-    expect result.stderr.contains("missing/m")
+    expect result.stderr.contains("m.svg")
   })
 }
 

@@ -23,11 +23,17 @@ code=0
 grep -q "isn't on turn" err
 cmp match.svg before.svg
 
-# --play refuses a link to a folder before it reads anything.
+# --play refuses a link to a folder before it reads anything. The limits deny the second of these,
+# so its reason is another.
+mkdir folder
+ln -s folder link
 ln -s . here
-echo best | { "$PROGRAM" --line S --play amber --out here 2> err || echo "exit $?"; cat; } > out
-printf 'exit 1\nbest\n' | diff - out
-grep -q folder err
+for name in link here; do
+  echo best | { "$PROGRAM" --line S --play amber --out $name 2> $name.err || echo "exit $?"; cat; } > out
+  printf 'exit 1\nbest\n' | diff - out
+done
+grep -q "it's a folder" link.err
+grep -q 'access is denied' here.err
 
 # It doesn't open a named pipe until it has a match to save. That would wait for a reader, or end
 # the reader's input.
