@@ -25,11 +25,21 @@ data Element {
   animation: Animation? = none,
 }
 
-pub type Viewer { elements: List<Element>, ids: Map<Text, Int> }
+pub type Viewer { elements: List<Element>, ids: Map<Text, Int>, roots: List<Int> }
 
-pub fn Viewer.new(svg: Str) -> Viewer {
-  var viewer = Viewer { elements: [Element { tag: "g", attributes: Map() }], ids: Map() }
-  var open: List<Int> = [0]
+pub fn Viewer.new(svg: Str) -> Viewer { Viewer.of_page(["{svg}"]) }
+
+// Shows pictures that were pasted into one page, where an id means the first element that has it.
+pub fn Viewer.of_page(pictures: [Text]) -> Viewer {
+  var viewer = Viewer { elements: [], ids: Map(), roots: [] }
+  for svg in pictures { viewer.paste(svg) }
+  viewer
+}
+
+fn Viewer.paste(edit self, svg: Str) {
+  var open: List<Int> = [@elements.size]
+  @roots.push(@elements.size)
+  @elements.push(Element { tag: "g", attributes: Map() })
   for piece in svg.split('<') {
     (markup, some(words)) = piece.cut('>') else continue
     if markup.starts_with("!") { continue }
@@ -38,20 +48,18 @@ pub fn Viewer.new(svg: Str) -> Viewer {
       continue
     }
 
-    (index, parent) = (viewer.elements.size, open[open.size - 1])
+    (index, parent) = (@elements.size, open[open.size - 1])
     element = Element { tag: markup.cut(' ').0, attributes: attributes_in(markup), words }
-    if element.attributes.get("id") is some(id) { viewer.ids["#{id}"] = index }
+    if element.attributes.get("id") is some(id) { _ = @ids.get_or_insert("#{id}", index) }
     if element.attributes.has("keyTimes") {
-      viewer.elements[parent].animation = animation_of(element.attributes)
+      @elements[parent].animation = animation_of(element.attributes)
     } else {
-      viewer.elements[parent].children.push(index)
+      @elements[parent].children.push(index)
     }
 
-    viewer.elements.push(element)
+    @elements.push(element)
     if not markup.ends_with("/") { open.push(index) }
   }
-
-  viewer
 }
 
 fn attributes_in(markup: Str) -> Map<Text, Text> {
@@ -119,10 +127,10 @@ fn Pen.place(self, x: F64, y: F64) -> (Int, Int) {
   (rounded(@x + x * @x_scale), rounded(@y + y * @y_scale))
 }
 
-// Lists what can be seen at a time, from back to front.
-pub fn Viewer.frame(self, time: Int) -> List<Shape> {
+// Lists what can be seen of a picture at a time, from back to front.
+pub fn Viewer.frame(self, time: Int, picture: Int = 0) -> List<Shape> {
   var shapes = List<Shape>()
-  @draw(0, Pen {}, time, edit shapes)
+  @draw(@roots[picture], Pen {}, time, edit shapes)
   shapes
 }
 
