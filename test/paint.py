@@ -23,8 +23,11 @@ class Browser:
         self.session = self.call("Target.attachToTarget", flatten=True, **tab)
         self.call("Emulation.setDeviceMetricsOverride",
                   width=1280, height=720, deviceScaleFactor=1, mobile=False)
+        self.open(path)
+
+    def open(self, path):
         self.call("Page.navigate", url="file://" + os.path.abspath(path))
-        while not self.run("location.protocol == 'file:' && document.readyState == 'complete'"):
+        while not self.run(f"location.href.endsWith('/{path}') && document.readyState == 'complete'"):
             pass
 
     def call(self, method, **params):
@@ -126,6 +129,28 @@ def check_pan_after_defeat(browser):
     check_score_bar(browser)
 
 
+def paint_last_of_page(browser, name, earlier, svg):
+    """Paints a broadcast as its first torch is down. Those before it are stopped at their start."""
+    with open(name, "w") as page:
+        page.write(f"<!doctype html>{earlier}<div id=last style='position: fixed; inset: 0'>{svg}</div>")
+    browser.open(name)
+    browser.run("""for (const svg of document.querySelectorAll('svg')) {
+      svg.pauseAnimations()
+      svg.setCurrentTime(svg.closest('#last') ? 9.7 : 0)
+    }""")
+    return browser.call("Page.captureScreenshot")["data"]
+
+
+def check_pasting(browser):
+    other, svg = (subprocess.check_output([os.environ["PROGRAM"], "--line", "SSSSSS", move], text=True)
+                  for move in ["3-4", "9-10"])
+    alone = paint_last_of_page(browser, "alone.html", "", svg)
+    assert paint_last_of_page(browser, "other.html", "", other) != alone
+    for name, earlier in [("after.html", other), ("copy.html", svg),
+                          ("hidden.html", f"<div hidden>{other}</div>")]:
+        assert paint_last_of_page(browser, name, earlier, svg) == alone, name
+
+
 if not shutil.which("chromium"):
     with open(os.environ["SKIP_FILE"], "w") as skip:
         skip.write("Chromium isn't installed")
@@ -138,5 +163,6 @@ try:
     check_opening(browser)
     check_ruinous_beat(browser)
     check_pan_after_defeat(browser)
+    check_pasting(browser)
 finally:
     browser.close()

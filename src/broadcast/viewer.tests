@@ -164,6 +164,30 @@ fn Viewer.draw(self, index: Int, outer: Pen, time: Int, edit shapes: List<Shape>
   }
 }
 
+// Something that a picture refers to, and that the page finds in an earlier one.
+pub data Loan { id: Text, is_animated: Bool }
+
+pub fn Viewer.loans_to_last_picture(self) -> List<Loan> {
+  start = @roots[@roots.size - 1]
+  var loans = List<Loan>()
+  for element in @elements[start..] {
+    for name, value in element.attributes {
+      id = if name == "href" { value[..] } else { (value.cut_text("url(").1 else continue).cut(')').0 }
+      target = @ids.get(id) else panic("there is no {id} to use")
+      if target < start { loans.push(Loan { id, is_animated: @is_animated(target) }) }
+    }
+  }
+
+  loans
+}
+
+fn Viewer.is_animated(self, index: Int) -> Bool {
+  element = @elements[index]
+  element.animation is not none
+    or element.tag.starts_with("animate")
+    or element.children.any(child => @is_animated(child))
+}
+
 fn shape_of(kind: Str, element: Element, pen: Pen, time: Int) -> Shape {
   (x_name, y_name) = if element.attributes.has("cx") { ("cx", "cy") } else { ("x", "y") }
   (x, y) = pen.place(
