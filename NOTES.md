@@ -22,6 +22,8 @@ None.
 13. Resigning changes no beat that was already played.
 14. A match that is left unfinished, by `quit`, the end of input or a signal, creates and changes no
     file.
+15. A broadcast shows its own match and no other, also in a page with other broadcasts or a copy of
+    itself.
 
 ## Other rules that a user would notice
 - A defeat is "certain" once no sequence of moves, by either team, lets that team win. Who wins under
@@ -46,6 +48,8 @@ None.
   again.
 - The score and the lamps change as the torches land. "Sedans left" includes a sedan until the
   line has carried it out of the first bay.
+- Copies of one broadcast have the same bytes, and so share their still art. If a page hides the first
+  copy with `display: none`, a browser leaves the gradients, patterns and arms' heads out of the others.
 
 With `--play`:
 - An `--out` that is a folder, or whose folder doesn't exist, exits with 1 before anything is printed

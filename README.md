@@ -1,7 +1,8 @@
 # The Night Shift Bows Back
 
 A duel of compulsory politeness between welding robots. This command plays a match, and writes it as
-an animated SVG broadcast, to open in a browser. Build it with `stet build`, and then:
+an animated SVG broadcast, to open in a browser or paste into a web page, with as many others as you
+like. Build it with `stet build`, and then:
 
     tmp/main --out match.svg                      # the solver plays both teams
     tmp/main --out match.svg 3-4 8-7 best 10-9    # your moves, and the solver finishes
@@ -158,6 +159,8 @@ of memory, and say nothing about how long the solver takes.
   moments of the default match, and looks for the title, sedans, arms, sparks, warning, arrows, score
   bar, seats and captions in the pixels. It is skipped where there is no Chromium. It wouldn't notice
   a small change inside a piece of art, and no other browser has been tried.
+- That a broadcast plays in a page as it does alone. The viewer follows each of its references, and
+  test/paint.py compares its pixels after another match, a hidden one and a copy of itself.
 - That another project can add the library and play a match.
 
 The rules are also compared with a separate plain model over whole matches, in case a claim misreads

@@ -132,7 +132,8 @@ def check_pan_after_defeat(browser):
 def paint_last_of_page(browser, name, earlier, svg):
     """Paints a broadcast as its first torch is down. Those before it are stopped at their start."""
     with open(name, "w") as page:
-        page.write(f"<!doctype html>{earlier}<div id=last style='position: fixed; inset: 0'>{svg}</div>")
+        page.write(f"<!doctype html><body style='overflow: hidden'>{earlier}"
+                   f"<div id=last style='position: fixed; inset: 0'>{svg}</div>")
     browser.open(name)
     browser.run("""for (const svg of document.querySelectorAll('svg')) {
       svg.pauseAnimations()

@@ -35,16 +35,19 @@ pub fn arm(replay: Replay, schedule: Schedule, station: Station) -> Html {
     }
   }
 
+  limb: Html = """
+    <polyline points="{track.spaced(at_rest)}">{pose.animation(schedule.length)}</polyline>
+    """
+
   // The dead gray arm is always there, under the painted one that fades when it locks.
   foot = layout.base(station)
   """
-    <g fill="none" stroke-linecap="round" stroke-linejoin="round">
-    <defs><polyline id="arm{station}" points="{track.spaced(at_rest)}">{pose.animation(schedule.length)}</polyline></defs>
-    <use href="#arm{station}" stroke="#05070b" stroke-width="21"/>
-    <use href="#arm{station}" stroke="#414957" stroke-width="15" marker-mid="url(#joint)" marker-end="url(#dead-head)"/>
+    <g id="arm{station}" fill="none" stroke-linecap="round" stroke-linejoin="round">
+    <g stroke="#05070b" stroke-width="21">{limb}</g>
+    <g stroke="#414957" stroke-width="15" marker-mid="url(#joint)" marker-end="url(#dead-head)">{limb}</g>
     <g>{power.animation(schedule.length)}
     <ellipse cx="{foot.x}" cy="{foot.y + 8}" rx="74" ry="17" fill="url(#glow{Int(team)})"/>
-    <use href="#arm{station}" stroke="{color(team)}" stroke-width="15" marker-mid="url(#joint)" marker-end="url(#head{Int(team)})"/>
+    <g stroke="{color(team)}" stroke-width="15" marker-mid="url(#joint)" marker-end="url(#head{Int(team)})">{limb}</g>
     </g>
     <use href="#plinth" x="{foot.x}" y="{foot.y}"/>
     <text font-size="17" font-weight="700" x="{foot.x}" y="{foot.y + 6}" fill="{color(team)}">{station + 1}</text>

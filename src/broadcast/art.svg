@@ -1,5 +1,5 @@
 <svg xmlns="http://www.w3.org/2000/svg">
-<!-- Shapes that every broadcast shares. In an id, 0 is Amber and 1 is Cobalt. -->
+<!-- Shapes that every broadcast uses. None may be animated. In an id, 0 is Amber and 1 is Cobalt. -->
 <defs>
 <clipPath id="frame"><rect width="1280" height="720"/></clipPath>
 <radialGradient id="glow0"><stop stop-color="#ffb13b" stop-opacity=".4"/><stop offset="1" stop-color="#ffb13b" stop-opacity="0"/></radialGradient>
@@ -57,27 +57,6 @@
   <circle cx="5" r="44" fill="url(#glow1)"/><use href="#head" fill="#5b9dff"/><circle cx="6" r="3.5" fill="#eaf3ff"/>
 </marker>
 
-<!-- Each spark is a dash that runs along its own arc. -->
-<g id="sparks" fill="none" stroke-width="2.2" stroke-linecap="round" stroke-dasharray="12 400">
-  <circle r="150" fill="url(#arc-glow)">
-    <animate attributeName="r" values="150;118;165;130;150" dur="370ms" repeatCount="indefinite"/>
-  </circle>
-  <path d="M0 0q-66 -58 -132 -2M0 0q-36 -81 -72 4M0 0q-21 -28 -42 -13M0 0q14 -90 28 22M0 0q28 -48 56 51M0 0q68 -66 137 20" stroke="#fff6df">
-    <animate attributeName="stroke-dashoffset" values="12;-150" dur="410ms" repeatCount="indefinite"/>
-  </path>
-  <path d="M0 0q-68 -125 -136 -2M0 0q-41 -47 -81 -12M0 0q-3 -123 -6 18M0 0q10 -44 20 6M0 0q36 -57 72 65M0 0q63 -31 126 62" stroke="#ffd27a">
-    <animate attributeName="stroke-dashoffset" values="12;-150" dur="490ms" repeatCount="indefinite"/>
-  </path>
-  <path d="M0 0q-63 -105 -126 34M0 0q-33 -51 -65 7M0 0q-16 -80 -32 20M0 0q4 -140 8 55M0 0q36 -20 72 22M0 0q69 -110 139 24" stroke="#ffe3a1">
-    <animate attributeName="stroke-dashoffset" values="12;-150" dur="570ms" repeatCount="indefinite"/>
-  </path>
-  <path d="M0 0q-58 -44 -115 37M0 0q-35 -96 -70 21M0 0q-10 -77 -20 5M0 0q8 -59 17 18M0 0q27 -30 55 -10M0 0q66 -100 132 20" stroke="#ff9d4a">
-    <animate attributeName="stroke-dashoffset" values="12;-150" dur="670ms" repeatCount="indefinite"/>
-  </path>
-  <path d="M0 0q-57 -88 -114 67M0 0q-34 -109 -67 28M0 0q-19 -106 -38 10M0 0q3 -72 7 10M0 0q46 -100 93 41M0 0q60 -43 120 30" stroke="#ffe3a1">
-    <animate attributeName="stroke-dashoffset" values="12;-150" dur="350ms" repeatCount="indefinite"/>
-  </path>
-</g>
 <circle id="fault" r="85" fill="url(#fault-glow)"/>
 <g id="debt">
   <circle r="13" fill="#f1f4fa" stroke="#05070b" stroke-width="2"/>

@@ -1,4 +1,8 @@
 // A match as one animated SVG, which needs no script and starts again when it ends.
+//
+// It may be pasted into a page with others, where an id means the first element that has it. So its
+// ids are its own, and since a copy of it still shares them, nothing animated is referred to by id.
+import fnv
 import markup
 import duel/hall { Team, arm_count, team_at }
 import duel/replay { Replay }
@@ -28,7 +32,17 @@ pub fn broadcast(replay: Replay) -> Text {
     </svg>
 
     """
-  picture.xml()
+  with_own_ids(picture.xml())
+}
+
+// Begins each id, and each reference to one, with a hash of the whole picture.
+fn with_own_ids(take svg: Text) -> Text {
+  prefix = "m{fnv.hash_64(svg).hex(16)}-"
+  for opening in [` id="`, ` id='`, `href="#`, `href='#`, `url(#`] {
+    svg = svg.replace(opening, opening + prefix)
+  }
+
+  svg
 }
 
 // From the back of the hall to the front.

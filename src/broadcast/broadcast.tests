@@ -13,6 +13,12 @@ fn solved(sedans: Int) -> Replay { Replay.play(Line { sedans: u64(sedans) }, [])
 
 fn after(svg: Str, mark: Str) -> Str { svg.cut_text(mark).1 else panic("the SVG has no {mark}") }
 
+// The broadcast, without the hash that begins each of its ids.
+fn unprefixed(replay: Replay) -> Text {
+  svg = broadcast(replay)
+  svg.replace(after(svg, " id=\"").cut('-').0 + "-", "")
+}
+
 fn list_in(svg: Str, attribute: Str) -> List<Text> {
   after(svg, " {attribute}=\"").cut('"').0.split(';').map(item => "{item}")
 }
@@ -27,7 +33,7 @@ fn value_at(svg: Str, time: Int) -> Text {
 
 test "each arm is drawn bowing when it bows, and face down once it's locked" (sedans: ShortLine) {
   replay = solved(sedans)
-  svg = broadcast(replay)
+  svg = unprefixed(replay)
   cues = Schedule.of(replay).cues
   for station in 0..arm_count {
     arm = after(svg, "id=\"arm{station}\"")
@@ -50,7 +56,7 @@ test "each arm is drawn bowing when it bows, and face down once it's locked" (se
 
 test "the line has all of its sedans, and moves one bay between bows" (sedans: ShortLine) {
   replay = solved(sedans)
-  svg = broadcast(replay)
+  svg = unprefixed(replay)
   expect svg.count("#sedan") == replay.opening.position.line.sedan_count()
   for index, cue in Schedule.of(replay).cues {
     expect value_at(after(svg, "id=\"line\""), cue.contact) == "{-bay_width * index} 0"
@@ -59,7 +65,7 @@ test "the line has all of its sedans, and moves one bay between bows" (sedans: S
 
 test "sparks fly for each weld, and for nothing else" (sedans: ShortLine) {
   replay = solved(sedans)
-  svg = broadcast(replay)
+  svg = unprefixed(replay)
   for index, cue in Schedule.of(replay).cues {
     var showers = 0
     for station in 0..arm_count {
@@ -75,7 +81,7 @@ test "sparks fly for each weld, and for nothing else" (sedans: ShortLine) {
 
 test "an arrow passes from each bow to its recipient" {
   // The one bow on this line travels the length of the hall, and its last goes to the wall.
-  expect broadcast(solved(1)).count("#debt") == arm_count - 1
+  expect unprefixed(solved(1)).count("#debt") == arm_count - 1
 }
 
 // Returns the words of each timed text in `svg` that can be seen at a time.
@@ -88,7 +94,7 @@ fn texts_at(svg: Str, time: Int) -> List<Text> {
 
 test "the score bar shows the score, from the moment the torches land" (sedans: ShortLine) {
   replay = solved(sedans)
-  svg = broadcast(replay)
+  svg = unprefixed(replay)
   for team in Team.all {
     digits = after(svg, "id=\"score{Int(team)}\"").cut('\n').0
     var score = 0
@@ -102,7 +108,7 @@ test "the score bar shows the score, from the moment the torches land" (sedans: 
 
 test "the caption names the loser the moment that it's doomed, and not before" (sedans: ShortLine) {
   replay = solved(sedans)
-  notice = after(broadcast(replay), "id=\"defeat\"").cut('\n').0
+  notice = after(unprefixed(replay), "id=\"defeat\"").cut('\n').0
   var doomed = replay.opening_verdict.doomed
   for index, cue in Schedule.of(replay).cues {
     expect texts_at(notice, cue.contact - 10).first()
@@ -114,7 +120,7 @@ test "the caption names the loser the moment that it's doomed, and not before" (
 
 test "the camera visits the seats, and is on the floor for every bow" (sedans: ShortLine) {
   replay = solved(sedans)
-  svg = broadcast(replay)
+  svg = unprefixed(replay)
   (zoom, offset) = (after(svg, "id=\"zoom\""), after(svg, "id=\"offset\""))
   schedule = Schedule.of(replay)
   for cue in schedule.cues {

@@ -203,6 +203,11 @@ fn bows_at(frame: [Shape], shapes: [Shape]) -> List<Bow> {
   bows
 }
 
+// Finds each shower by the glow at its middle.
+fn sparks_in(frame: [Shape]) -> List<Shape> {
+  all_of(frame, "circle").filter(glow => glow.color.ends_with("arc-glow)"))
+}
+
 // Sparks fly from each torch that is on a sedan, and a warning glows at each that isn't.
 fn check_flashes(frames: Frames, beat: Beat) {
   for frame in [frames.contact, frames.rise] {
@@ -213,12 +218,12 @@ fn check_flashes(frames: Frames, beat: Beat) {
       bows.push(Bow { station, side })
     }
 
-    expect bows_at(frame, all_of(frame, "#sparks")) == welding
+    expect bows_at(frame, sparks_in(frame)) == welding
     expect bows_at(frame, all_of(frame, "#fault")) == missing
   }
 
   for frame in [frames.stoop, frames.stooping, frames.advance, frames.leaving] {
-    expect all_of(frame, "#sparks").is_empty() and all_of(frame, "#fault").is_empty()
+    expect sparks_in(frame).is_empty() and all_of(frame, "#fault").is_empty()
   }
 }
 

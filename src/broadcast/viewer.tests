@@ -4,7 +4,7 @@
 
 // Something that can be seen, placed in the frame by all of the transforms around it.
 pub data Shape {
-  kind: Text,  // Its tag, or for a `use`, the piece of art that it shows, as in #sedan.
+  kind: Text,  // Its tag, or for a `use`, its piece of art without the prefix, as in #sedan.
   x: Int,
   y: Int,
   width: Int,
@@ -153,12 +153,8 @@ fn Viewer.draw(self, index: Int, outer: Pen, time: Int, edit shapes: List<Shape>
   if element.tag == "g" or element.tag == "svg" {
     for child in element.children { @draw(child, pen, time, edit shapes) }
   } else if element.attributes.get("href") is some(href) {
-    target = @ids.get(href) else panic("there is no {href} to use")
-    if @elements[target].tag == "polyline" {
-      @draw(target, pen, time, edit shapes)
-    } else {
-      shapes.push(shape_of(href, element, pen, time))
-    }
+    if not @ids.has(href) { panic("there is no {href} to use") }
+    shapes.push(shape_of("#{href.cut('-').1 else href[1..]}", element, pen, time))
   } else {
     shapes.push(shape_of(element.tag, element, pen, time))
   }
@@ -172,7 +168,12 @@ pub fn Viewer.loans_to_last_picture(self) -> List<Loan> {
   var loans = List<Loan>()
   for element in @elements[start..] {
     for name, value in element.attributes {
-      id = if name == "href" { value[..] } else { (value.cut_text("url(").1 else continue).cut(')').0 }
+      id = if name == "href" {
+        value[..]
+      } else {
+        (value.cut_text("url(").1 else continue).cut(')').0
+      }
+
       target = @ids.get(id) else panic("there is no {id} to use")
       if target < start { loans.push(Loan { id, is_animated: @is_animated(target) }) }
     }
