@@ -1,0 +1,50 @@
+#!/usr/bin/env python3
+# Plays many long lines with one of the library's solvers, and measures the memory that it takes.
+import os
+import subprocess
+
+CLIENT = """
+import night/duel { Line, Replay, Solver }
+
+fn main() {
+  var solver = Solver.new()
+  for pattern in Env.args() {
+    verdict = Replay.play_with(edit solver, Line.parse(pattern), []).opening_verdict
+    Console.print("{verdict.favorite.title} by {verdict.margin}")
+  }
+}
+"""
+
+library = os.path.join(os.path.dirname(os.path.abspath(__file__)), "../src/duel")
+subprocess.run(["stet", "new", "client", "tool", "empty"], check=True)
+os.chdir("client")
+subprocess.run(["stet", "add", library, "night/duel"], check=True)
+with open("src/main.stet", "w") as source:
+    source.write(CLIENT)
+subprocess.run(["stet", "build"], check=True)
+
+
+def play(lines):
+    """Returns each line's verdict, and the seconds of processor time that they took in all."""
+    client = subprocess.Popen(["tmp/main", *lines], stdout=subprocess.PIPE, text=True)
+    verdicts = client.stdout.read().splitlines()
+    _, status, usage = os.wait4(client.pid, 0)
+    assert status == 0 and len(verdicts) == len(lines)
+    print(f"{len(lines)} lines took {usage.ru_utime:.1f} s and {usage.ru_maxrss * 1024 // 10**6} MB")
+    assert usage.ru_maxrss * 1024 < 250_000_000
+    return verdicts, usage.ru_utime
+
+
+def with_gaps(*slots):
+    return "".join("." if slot in slots else "S" for slot in range(1, 65))
+
+
+# A line that the solver returns to has the same verdict.
+forty = [with_gaps(k, k + 7, k + 13, k + 22) for k in range(1, 41)]
+verdicts, _ = play(forty + forty[:3])
+assert verdicts[40:] == verdicts[:3]
+
+# A hundred more matches on the latest line cost less than solving it a few more times would.
+_, once = play(forty[:5:4])
+_, again = play(forty[:5:4] + [forty[4]] * 100)
+assert again < 5 * once
