@@ -1,6 +1,7 @@
 #!/usr/bin/env python3
 # Plays many long lines with one of the library's solvers, and measures the memory that it takes.
 import os
+import random
 import subprocess
 
 CLIENT = """
@@ -48,3 +49,12 @@ assert verdicts[40:] == verdicts[:3]
 _, once = play(forty[:5:4])
 _, again = play(forty[:5:4] + [forty[4]] * 100)
 assert again < 5 * once
+
+# Lines with their gaps anywhere.
+draw = random.Random(1)
+play([with_gaps(*draw.sample(range(1, 65), draw.randint(2, 8))) for _ in range(20)])
+
+# The most that a solver holds is a line with each of its tails as a line too, and all the earlier
+# positions that it may keep. This line's tails had the most positions of a thousand that were tried.
+longest = with_gaps(1, 2, 7, 12, 23)
+play([with_gaps(40, 47, 53, 62)[5:]] + [longest[start:] for start in range(64)] + forty[:2])

@@ -101,3 +101,9 @@ pub fn Line.advanced(self) -> Line {
 
   Line { sedans: @sedans >> 1 }
 }
+
+// Whether `later` is what's left of this line after any number of beats, even zero.
+pub fn Line.leads_to(self, later: Line) -> Bool {
+  beats = later.sedans.leading_zeros() - @sedans.leading_zeros()
+  later.has_run_out() or (beats >= 0 and @sedans >> beats == later.sedans)
+}

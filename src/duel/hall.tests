@@ -28,3 +28,12 @@ test "a bow reaches the next station, unless the line ends there" {
   expect Bow { station: 0, side: :left }.recipient() is none
   expect Bow { station: 9, side: :right }.recipient() is none
 }
+
+test "a line leads to just what advancing it leaves" (sedans: u64, beats: u8, flipped: u8) {
+  var passed: List<Line> = [Line { sedans }]
+  for _ in 0..max_line_length { passed.push(passed[passed.size - 1].advanced()) }
+  later = passed[beats % passed.size]
+  other = Line { sedans: later.sedans ^ (u64(1) << (flipped % 64)) }
+  expect passed[0].leads_to(later)
+  expect passed[0].leads_to(other) == passed.has(other)
+}

@@ -2,7 +2,7 @@
 //
 // A *lead* is how far Amber is ahead, as one number. A weld outweighs any difference in arms
 // standing, so Amber wins a match exactly if its final lead is above zero.
-import ./hall { Team, arm_count }
+import ./hall { Line, Team, arm_count }
 import ./position { Move, Position }
 
 pub const weld_worth = 2 * arm_count
@@ -30,8 +30,16 @@ pub fn standing_lead(position: Position) -> Int {
   position.standing(:amber) - position.standing(:cobalt)
 }
 
+// How many positions of other lines a search may keep. That's enough for many short ones.
+const spare_positions = 100_000
+
 pub type Search { pub readonly style: Style, known: Map<Position, Int> }
   claim every position, lead in @known { lead == lead_to_come(position, @style) }
+
+  // However many lines it has been asked about, it holds little more than one of them.
+  claim any line: Line {
+    @known.count((position, _) => not line.leads_to(position.line)) <= spare_positions
+  }
 
 pub fn Search.new(style: Style) -> Search { Search { style, known: Map() } }
 
