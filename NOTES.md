@@ -24,6 +24,7 @@ None.
     file.
 15. A broadcast shows its own match and no other, also in a page with other broadcasts or a copy of
     itself.
+16. One solver stays under 250 MB on any number of lines, and forgets nothing of its latest line.
 
 ## Other rules that a user would notice
 - A defeat is "certain" once no sequence of moves, by either team, lets that team win. Who wins under
@@ -41,6 +42,8 @@ None.
 - The solver plays for the best margin in welds, and then in arms standing, even when it has lost.
   Of equal moves it takes the one that faces the longest row of standing arms, so the same arguments
   always give the same match.
+- A solver that moves to another line forgets the earlier ones if it holds over 100,000 positions. So
+  taking turns between two long lines solves each again every time, unless each has its own solver.
 - The caption appears as the torches land on the deciding beat, and stays. If the line allows only
   one winner, it is there from the first frame, and `--report` says "after beat 0".
 - The camera cuts to the seats at the start, after the first lock, after the deciding beat and at the

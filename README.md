@@ -75,7 +75,8 @@ Add it to another project with `stet add PATH/src/duel night/duel`, and then:
     }
 
 `Replay.play` records a whole match, and src/broadcast/ draws that record. `Replay.play_with` takes a
-solver of yours, so that more matches on the same line cost next to nothing.
+solver of yours, so that more matches on the same line cost next to nothing. A solver forgets earlier
+lines as it needs the room, so one can play any number of them in under 250 MB.
 
 ## What's proved
 
@@ -98,6 +99,9 @@ The solver:
 - It calls a team doomed exactly when no sequence of legal moves lets it win.
 - Its best moves are exactly those that no legal move beats against perfect play, by welds and then
   by arms standing. None of them gives away a win or a margin that could have been forced.
+- Each of its three searches holds at most 100,000 positions besides those on the latest line that it
+  had to work on, and forgets nothing while it stays on that line. How many megabytes that comes to is
+  only tested.
 
 The record of a match, which the picture and the report are made from:
 
@@ -162,6 +166,8 @@ of memory, and say nothing about how long the solver takes.
 - That a broadcast plays in a page as it does alone. The viewer follows each of its references, and
   test/paint.py compares its pixels after another match, a hidden one and a copy of itself.
 - That another project can add the library and play a match.
+- The solver's memory. test/memory.py measures about 75 MB over dozens of 64-slot lines, and 165 MB
+  for the worst case that was found, and times more matches on the latest line.
 
 The rules are also compared with a separate plain model over whole matches, in case a claim misreads
 them.

@@ -104,6 +104,15 @@ pub fn Line.advanced(self) -> Line {
 
 // Whether `later` is what's left of this line after any number of beats, even zero.
 pub fn Line.leads_to(self, later: Line) -> Bool {
+  claim result
+    == (later.sedans == 0 or any gone in 0..64 { @sedans >> gone == later.sedans }) by bits
+
   beats = later.sedans.leading_zeros() - @sedans.leading_zeros()
   later.has_run_out() or (beats >= 0 and @sedans >> beats == later.sedans)
+}
+
+// A line leads to itself, and to whatever comes after a line that it leads to.
+internal proof fn leads_onward(line: Line, later: Line) {
+  claim later.leads_to(later) by bits
+  claim if line.leads_to(later) { line.leads_to(later.advanced()) } by bits
 }

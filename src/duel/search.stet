@@ -1,4 +1,4 @@
-// An exhaustive search of the rest of a match, which remembers each position that it has valued.
+// An exhaustive search of the rest of a match, which remembers the positions that it has valued.
 //
 // A *lead* is how far Amber is ahead, as one number. A weld outweighs any difference in arms
 // standing, so Amber wins a match exactly if its final lead is above zero.
@@ -33,15 +33,16 @@ pub fn standing_lead(position: Position) -> Int {
 // How many positions of other lines a search may keep. That's enough for many short ones.
 const spare_positions = 100_000
 
-pub type Search { pub readonly style: Style, known: Map<Position, Int> }
+// `line` is the latest that the search had to work on.
+pub type Search { pub readonly style: Style, line: Line, known: Map<Position, Int> }
   claim every position, lead in @known { lead == lead_to_come(position, @style) }
 
   // However many lines it has been asked about, it holds little more than one of them.
-  claim any line: Line {
-    @known.count((position, _) => not line.leads_to(position.line)) <= spare_positions
-  }
+  claim @known.count((position, _) => not @line.leads_to(position.line)) <= spare_positions
 
-pub fn Search.new(style: Style) -> Search { Search { style, known: Map() } }
+pub fn Search.new(style: Style) -> Search {
+  Search { style, line: Line { sedans: 0 }, known: Map() }
+}
 
 // Returns what the rest of the match adds to the lead, if both teams play in this search's style.
 pub fn Search.value(edit self, position: Position) -> Int {
@@ -49,14 +50,23 @@ pub fn Search.value(edit self, position: Position) -> Int {
   claim terminates
   claim result == lead_to_come(position, @style) and @style == old @style
 
+  // Nothing is forgotten while the search stays on its line.
+  claim if (old @line).leads_to(position.line) {
+    @line == old @line and every kept, _ in old @known { @known.has(kept) }
+  }
+
   if position.is_over() { return standing_lead(position) }
   if @known.get(position) is some(lead) { return lead }
+  if not @line.leads_to(position.line) { @move_to(position.line) }
 
+  spec start = self
+  proof hall.leads_onward(@line, position.line)
   raises = @style.raises_lead(position.turn)
   moves = position.moves()
   var best = 0
   for tried, move in moves {
     invariant tried == 0 or best == best_among(position, @style, tried)
+    invariant @line == start.line and every kept, _ in start.known { @known.has(kept) }
 
     lead = gain(position, move) + @value(position.after(move))
     if tried == 0 or (raises and lead > best) or (not raises and lead < best) { best = lead }
@@ -64,6 +74,11 @@ pub fn Search.value(edit self, position: Position) -> Int {
 
   @known[position] = best
   best
+}
+
+fn Search.move_to(edit self, line: Line) {
+  @line = line
+  if @known.size > spare_positions { @known.retain((position, _) => line.leads_to(position.line)) }
 }
 
 // The plain minimax that the search has to equal.

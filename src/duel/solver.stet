@@ -18,7 +18,8 @@ pub data Verdict {
   doomed: Team?,
 }
 
-// One Solver serves any number of matches, and gets quicker as it learns their positions.
+// One Solver serves any number of matches, and gets quicker as it learns their positions. It
+// keeps all that it has learned of its latest line, and forgets other lines once they take up room.
 pub type Solver { rivals: Search, for_amber: Search, for_cobalt: Search }
   claim @rivals.style == :rivals
   claim @for_amber.style == :both_for(:amber) and @for_cobalt.style == :both_for(:cobalt)
