@@ -78,6 +78,15 @@ Add it to another project with `stet add PATH/src/duel night/duel`, and then:
 solver of yours, so that more matches on the same line cost next to nothing. A solver forgets earlier
 lines as it needs the room, so one can play any number of them in under 250 MB.
 
+## Limits
+
+- Copies of one broadcast in a page share their still art. If the page hides the first copy with
+  `display: none`, the later ones can lose their gradients, patterns and arms' heads.
+- A solver that moves to another line forgets the earlier ones if it holds over 100,000 positions. So
+  taking turns between two long lines solves each again every time, unless each has its own solver.
+- When `--play` checks `--out`, a link to a folder above itself is refused as "access is denied". A
+  dangling link into a missing folder passes that check, and is found only at the save.
+
 ## What's proved
 
 The rules:
