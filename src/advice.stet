@@ -38,7 +38,7 @@ pub fn mistakes(edit solver: Solver, replay: Replay) -> List<Mistake> {
 
   var list = List<Mistake>(), game = replay.opening, verdict = replay.opening_verdict
   for index, played in replay.beats {
-    invariant game == replay.game_after(index) and verdict == verdict_after(replay, index)
+    invariant game == replay.game_after(index) and verdict == replay.verdict_after(index)
     invariant list.map(mistake => mistake.number)
       == range_list(1, index + 1).filter(number => is_mistake(replay, number))
     invariant every mistake in list { is_told_truly(mistake, replay) }
@@ -70,15 +70,9 @@ pub spec fn is_judged(beat: Beat, game: Game) -> Bool {
     and is_exact(beat.verdict, beat.after)
 }
 
-pub spec fn verdict_after(replay: Replay, beats_played: Int) -> Verdict {
-  require 0 <= beats_played <= replay.beats.size
-
-  if beats_played == 0 { replay.opening_verdict } else { replay.beats[beats_played - 1].verdict }
-}
-
 pub spec fn is_mistake(replay: Replay, number: Int) -> Bool {
   1 <= number <= replay.beats.size
-    and not agree(verdict_after(replay, number - 1), verdict_after(replay, number))
+    and not agree(replay.verdict_after(number - 1), replay.verdict_after(number))
 }
 
 pub spec fn agree(a: Verdict, b: Verdict) -> Bool {
@@ -105,7 +99,7 @@ pub proof fn only_a_worse_move_is_a_mistake(replay: Replay, number: Int) {
       game,
       beat.move,
       beat.after,
-      verdict_after(replay, number - 1),
+      replay.verdict_after(number - 1),
       beat.verdict,
     )
   }

@@ -3,13 +3,13 @@ import cli
 import io
 import system
 import duel/hall { Line }
-import duel/replay { Order, Replay }
+import duel/replay { Order, Replay, solver_takes_over }
 import duel/solver { Solver }
 import ./broadcast/broadcast { broadcast }
 import ./dialog { Given, converse }
 import ./notation
 import ./report { report }
-import ./session { Players, Session, solver_takes_over }
+import ./session { Players, Session }
 
 // Under perfect play this one stays open until late, and has a nod that takes five beats to land.
 const default_line = "SSSSS.SSSS.SSSSSSS.S"

@@ -5,7 +5,7 @@
 import duel/game { Game }
 import duel/hall { Team }
 import duel/position { Position, Refusal }
-import duel/replay as record { Beat, Order, Replay, choices_in }
+import duel/replay as record { Order, Replay, choices_in, solver_finishes, solver_takes_over }
 import duel/solver { Solver, can_force_win }
 
 // The teams that a person plays.
@@ -114,7 +114,7 @@ pub fn Session.play(edit self, edit solver: Solver, order: Order) fails Refusal 
   }
 
   proof record.orders_play_the_same_beats(@replay, @played, orders, replay)
-  proof choices_grow(replay.beats, @played + 1)
+  proof record.choices_grow(replay.beats, @played + 1)
   prove choices_in(replay.beats[..@played + 1]) == orders.size
   self = Session { ..Session.new(@players, replay, orders.size), previous: Frozen.of(self) }
 }
@@ -155,7 +155,7 @@ pub fn Session.resign(edit self) -> Bool {
     @replay.ending().winner() == team.opponent() and @replay.defeat().loser == team
   }
 
-  proof favorite_wins(@replay, @played)
+  proof record.favorite_wins(@replay, @played)
   if @replay.defeat().loser != @game().position.turn { return false }
   @played = @replay.beats.size
   true
@@ -177,54 +177,10 @@ pub proof fn orders_reproduce(session: Session, again: Replay) {
   record.orders_are_accepted(replay, played, orders)
   if is_played_again {
     record.orders_play_the_same_beats(replay, played, orders, again)
-    choices_grow(again.beats, played)
+    record.choices_grow(again.beats, played)
     prove is_next_turn(session.players, again, orders.size, played)
   }
 }
-
-// Once the solver plays both teams, the one that can force a win does win.
-proof fn favorite_wins(replay: Replay, played: Int) {
-  require 0 <= played <= replay.beats.size, solver_finishes(replay, played)
-  decreases replay.beats.size - played
-
-  spec game = replay.game_after(played)
-  claim every team: Team {
-    can_force_win(team, game.position, game.margin()) == (replay.ending().winner() == team)
-  }
-
-  if played < replay.beats.size {
-    favorite_wins(replay, played + 1)
-    spec beat = replay.beats[played]
-    spec was = if played == 0 { replay.opening_verdict } else { replay.beats[played - 1].verdict }
-    solver.best_move_keeps_the_verdict(game, beat.move, beat.after, was, beat.verdict)
-  }
-}
-
-// Each choice uses up an order, and no beat gives one back.
-proof fn choices_grow(beats: [Beat], played: Int) {
-  require 0 <= played <= beats.size
-  claim every index in 0..played {
-    beats[index].before.allows(:wait) or choices_in(beats[..index]) < choices_in(beats[..played])
-  }
-
-  claim every index in played..beats.size {
-    choices_in(beats[..index]) >= choices_in(beats[..played])
-  }
-}
-
-// Whether each beat after the first `played` has one of the solver's best moves.
-pub spec fn solver_finishes(replay: Replay, played: Int) -> Bool {
-  every index in 0..replay.beats.size { index < played or is_played_best(replay.beats[index]) }
-}
-
-// Whether only best moves are played once this many orders are used up.
-pub spec fn solver_takes_over(replay: Replay, order_count: Int) -> Bool {
-  every index in 0..replay.beats.size {
-    choices_in(replay.beats[..index]) < order_count or is_played_best(replay.beats[index])
-  }
-}
-
-pub spec fn is_played_best(beat: Beat) -> Bool { solver.is_best(beat.before, beat.move) }
 
 pub spec fn is_asked(players: Players, position: Position) -> Bool {
   (players == :both or (players == :amber) == (position.turn == :amber))

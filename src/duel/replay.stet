@@ -5,7 +5,7 @@ pub module
 import ./game { Game }
 import ./hall { Bow, Line, Side, Station, Team, arm_count }
 import ./position { Move, Position, Refusal }
-import ./solver { Solver, Verdict, has_hope, is_best, is_exact }
+import ./solver { Solver, Verdict, can_force_win, has_hope, is_best, is_exact }
 
 part replay_facts, proofs/replay
 
@@ -34,19 +34,8 @@ pub type Replay {
 // plays both teams to the end.
 pub fn Replay.play(line: Line, orders: [Order]) -> Replay fails RefusedOrder {
   claim terminates
-  claim if succeeds { result.opening == Game.new(line) }
-
-  // Each order is played on its turn, and none is left over.
-  claim if succeeds {
-    obeys(result.beats, orders) and orders.size <= choices_in(result.beats)
-  }
-
-  // Orders are refused only if one can't be played, and the refusal gives that one's number.
-  spec refused = first_refused(Position.opening(line), orders, 0)
-  claim succeeds == (refused is none)
-  claim if fails RefusedOrder(order) {
-    refused == order.number and 1 <= order.number <= orders.size
-  }
+  claim if succeeds { is_played_as_ordered(result, line, orders) }
+  claim if fails RefusedOrder(order) { is_rightly_refused(order, line, orders) }
 
   var solver = Solver.new()
   Replay.play_with(edit solver, line, orders)
@@ -56,19 +45,8 @@ pub fn Replay.play(line: Line, orders: [Order]) -> Replay fails RefusedOrder {
 pub fn Replay.play_with(edit solver: Solver, line: Line, orders: [Order]) -> Replay
     fails RefusedOrder {
   claim terminates
-  claim if succeeds { result.opening == Game.new(line) }
-
-  // Each order is played on its turn, and none is left over.
-  claim if succeeds {
-    obeys(result.beats, orders) and orders.size <= choices_in(result.beats)
-  }
-
-  // Orders are refused only if one can't be played, and the refusal gives that one's number.
-  spec refused = first_refused(Position.opening(line), orders, 0)
-  claim succeeds == (refused is none)
-  claim if fails RefusedOrder(order) {
-    refused == order.number and 1 <= order.number <= orders.size
-  }
+  claim if succeeds { is_played_as_ordered(result, line, orders) }
+  claim if fails RefusedOrder(order) { is_rightly_refused(order, line, orders) }
 
   var game = Game.new(line), beats = List<Beat>(), used = 0
   opening_verdict = solver.verdict(game)
@@ -79,7 +57,8 @@ pub fn Replay.play_with(edit solver: Solver, line: Line, orders: [Order]) -> Rep
     invariant is_unbroken(Game.new(line), beats)
     invariant game == game_after(Game.new(line), beats, beats.size)
     invariant used == choices_in(beats) and obeys(beats, orders)
-    invariant first_refused(game.position, orders, used) == refused
+    invariant first_refused(game.position, orders, used)
+      == first_refused(Position.opening(line), orders, 0)
 
     before = game.position
     var move = Move.wait

@@ -14,6 +14,12 @@ pub spec fn game_after(opening: Game, beats: [Beat], beats_played: Int) -> Game 
   if beats_played == 0 { opening } else { beats[beats_played - 1].after }
 }
 
+pub spec fn Replay.verdict_after(self, beats_played: Int) -> Verdict {
+  require 0 <= beats_played <= @beats.size
+
+  if beats_played == 0 { @opening_verdict } else { @beats[beats_played - 1].verdict }
+}
+
 // Whether each beat starts where the last one stopped, and ends where its move leads.
 pub spec fn is_unbroken(opening: Game, beats: [Beat]) -> Bool {
   every index in 0..beats.size {
@@ -26,6 +32,21 @@ pub spec fn Replay.has_bow(self, beat: Int, station: Int, side: Side) -> Bool {
   0 <= beat < @beats.size
     and 0 <= station < arm_count
     and @beats[beat].before.bows(@beats[beat].move, station, side)
+}
+
+// Whether a match is the one that these orders make on this line. None of them has to be refused,
+// each is played on its turn, and none is left over.
+pub spec fn is_played_as_ordered(replay: Replay, line: Line, orders: [Order]) -> Bool {
+  replay.opening == Game.new(line)
+    and first_refused(Position.opening(line), orders, 0) is none
+    and obeys(replay.beats, orders)
+    and orders.size <= choices_in(replay.beats)
+}
+
+// Whether a refusal gives the number of the first order that can't be played on this line.
+pub spec fn is_rightly_refused(order: RefusedOrder, line: Line, orders: [Order]) -> Bool {
+  first_refused(Position.opening(line), orders, 0) == order.number
+    and 1 <= order.number <= orders.size
 }
 
 // Whether each beat has the move that was due, given how many orders the earlier ones used up.
@@ -61,6 +82,20 @@ pub spec fn first_refused(position: Position, orders: [Order], used: Int) -> Int
   if not position.allows(move) { return used + 1 }
   first_refused(position.after(move), orders, if move == :wait { used } else { used + 1 })
 }
+
+// Whether each beat after the first `played` has one of the solver's best moves.
+pub spec fn solver_finishes(replay: Replay, played: Int) -> Bool {
+  every index in 0..replay.beats.size { index < played or is_played_best(replay.beats[index]) }
+}
+
+// Whether only best moves are played once this many orders are used up.
+pub spec fn solver_takes_over(replay: Replay, order_count: Int) -> Bool {
+  every index in 0..replay.beats.size {
+    choices_in(replay.beats[..index]) < order_count or is_played_best(replay.beats[index])
+  }
+}
+
+pub spec fn is_played_best(beat: Beat) -> Bool { solver.is_best(beat.before, beat.move) }
 
 // Of the best moves, the one that faces the longest row of standing arms.
 pub spec fn solver_choice(position: Position) -> Move {
@@ -121,5 +156,35 @@ pub proof fn orders_play_the_same_beats(
     solver.verdict_by_lead(beat.after, beat.verdict)
     solver.verdict_by_lead(twin.after, twin.verdict)
     prove twin == beat
+  }
+}
+
+// Once the solver plays both teams, the one that can force a win does win.
+pub proof fn favorite_wins(replay: Replay, played: Int) {
+  require 0 <= played <= replay.beats.size, solver_finishes(replay, played)
+  decreases replay.beats.size - played
+
+  spec game = replay.game_after(played)
+  claim every team: Team {
+    can_force_win(team, game.position, game.margin()) == (replay.ending().winner() == team)
+  }
+
+  if played < replay.beats.size {
+    favorite_wins(replay, played + 1)
+    spec beat = replay.beats[played]
+    spec was = replay.verdict_after(played)
+    solver.best_move_keeps_the_verdict(game, beat.move, beat.after, was, beat.verdict)
+  }
+}
+
+// Each choice uses up an order, and no beat gives one back.
+pub proof fn choices_grow(beats: [Beat], played: Int) {
+  require 0 <= played <= beats.size
+  claim every index in 0..played {
+    beats[index].before.allows(:wait) or choices_in(beats[..index]) < choices_in(beats[..played])
+  }
+
+  claim every index in played..beats.size {
+    choices_in(beats[..index]) >= choices_in(beats[..played])
   }
 }
