@@ -44,6 +44,7 @@ pub fn mistakes(edit solver: Solver, replay: Replay) -> List<Mistake> {
     invariant every mistake in list { is_told_truly(mistake, replay) }
 
     if played.verdict.favorite != verdict.favorite or played.verdict.margin != verdict.margin {
+      // allow(slow-guard): checking that the match isn't over looks at ten arms, once per mistake.
       best = try_move(edit solver, game, solver_move(edit solver, game.position))
       list.push(Mistake { number: index + 1, played, best })
     }
