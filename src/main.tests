@@ -1,89 +1,16 @@
 // These tests run the real main on a simulated machine.
 import shlex
 import unix { SignalKind }
-import duel/hall { Bow }
 import server/scenarios {
   CommandResult, becomes_true, main_host, read_file, run_command, start_command, write_file,
 }
 import ./matches { LineLength, random_pattern }
 import ./model { play_at_random, resign_at_random }
 
-fn with_tool(scene: fn()) { scenarios.run(main, autostart: false, scene) }
+pub fn with_tool(scene: fn()) { scenarios.run(main, autostart: false, scene) }
 
-fn refusal(message: Str) -> CommandResult {
+pub fn refusal(message: Str) -> CommandResult {
   CommandResult { exit_code: 2, stderr: "nightshift: {message}\n" }
-}
-
-test "bad input is refused, and nothing is written" with scenarios {
-  with_tool(() => {
-    expect run_command("-o m --line SSxS")
-      == refusal("--line: write S for a sedan and a period for a gap")
-    expect run_command("-o m --line SSS 1-2 2-4")
-      == refusal("move 2 (2-4): expected best, or two neighbors from 1 to 10, as in 3-4")
-    expect run_command("-o m --line SSS 2-1")
-      == refusal("move 1 (2-1): that arm's team isn't on turn")
-    expect run_command("-o m --line SSS 1-2 2-1")
-      == refusal("move 2 (2-1): that arm already owes a bow")
-    expect run_command("-o m --line S 1-2 best") == refusal("move 2 (best): the match is over")
-    expect read_file("m") is none
-  })
-}
-
-test "--out saves what would have been printed" with scenarios {
-  with_tool(() => {
-    expect run_command("--line SS.S --out m") == CommandResult {}
-    expect read_file("m") == run_command("--line SS.S").stdout
-    expect run_command("--line SS.S --out missing/m").exit_code == 1
-  })
-}
-
-test "what is printed is the match that the line and the moves make" with scenarios {
-  // The solver would have opened with 5-6.
-  replay = Replay.play(Line.parse("SSS.SS"), [
-    :bow(Bow { station: 6, side: :left }),
-    :best,
-    :bow(Bow { station: 0, side: :right }),
-  ])
-  with_tool(() => {
-    expect run_command("--line SSS.SS 7-6 best 1-2") == CommandResult { stdout: broadcast(replay) }
-    expect run_command("--line SSS.SS --report 7-6 best 1-2")
-      == CommandResult { stdout: report(replay) }
-  })
-}
-
-test "--play refuses bad arguments as before, and prints nothing" with scenarios {
-  with_tool(() => {
-    expect run_command("--line SSS.SS --play amber 1-2 2-3", input: "best\n")
-      == refusal("move 2 (2-3): that arm already owes a bow")
-    expect run_command("--line S --play both 1-2 best")
-      == refusal("move 2 (best): the match is over")
-    expect run_command("--line ... --play both")
-      == refusal("--line: a line needs at least one sedan")
-    for players in ["teal", "Amber", "amb", "''", ""] {
-      result = run_command("--play {players}")
-      expect result.exit_code == 2 and result.stdout == ""
-    }
-  })
-}
-
-test "a match played in person is saved as its replay arguments would save it" with scenarios {
-  format = each("", "--report")
-  with_tool(() => {
-    unsaved = run_command("--line SSS.SS --play amber {format}", input: "1-2\nbest\nbest\n")
-    expect unsaved.stdout.ends_with("\nReplay with: --line SSS.SS 1-2 10-9 1-2 6-7 1-2 4-3\n")
-    expect run_command("--line SSS.SS --play amber {format} -o m", input: "1-2\nbest\nbest\n")
-      == CommandResult { stdout: unsaved.stdout }
-    expect read_file("m") == run_command("--line SSS.SS {format} 1-2 10-9 1-2 6-7 1-2 4-3").stdout
-  })
-}
-
-test "a failed save comes after the replay arguments" with scenarios {
-  with_tool(() => {
-    main_host().edit_disk(disk => { disk.free_bytes = 0 })
-    result = run_command("--line S --play amber -o m.svg", input: "1-2\n")
-    expect result.exit_code == 1 and result.stdout.ends_with("\nReplay with: --line S 1-2\n")
-    expect result.stderr.contains("m.svg")
-  })
 }
 
 test "leaving early gives the arguments to resume with, and writes no file" with scenarios {
@@ -106,16 +33,6 @@ test "the position has appeared before each wait, and the end waits for nothing"
     expect becomes_true(1s, () => tool.stdout().contains("Cobalt may bow: 4-3"))
     tool.type_text("4-3\n")
     expect tool.wait_for_exit(1s) == 0
-  })
-}
-
-test "a match that can't be printed stops, and isn't saved" with scenarios {
-  with_tool(() => {
-    tool = start_command("--line S --play amber -o m")
-    expect becomes_true(1s, () => tool.stdout().contains("Amber may bow: 1-2"))
-    tool.close_output()
-    tool.type_text("1-2\n")
-    expect tool.wait_for_exit(1s) == 1 and read_file("m") is none
   })
 }
 
@@ -724,13 +641,6 @@ test "resign is lowercase and stands alone" with scenarios {
   })
 }
 
-test "resign is refused among the listed moves" with scenarios {
-  with_tool(() => {
-    expect run_command("--line SSSS.SS --play amber resign")
-      == refusal("move 1 (resign): expected best, or two neighbors from 1 to 10, as in 3-4")
-  })
-}
-
 test "a team that is only behind may resign, and its defeat is announced when certain"
     with scenarios {
   with_tool(() => {
@@ -923,47 +833,5 @@ test "on a terminal, a name with a control character is left out, with a warning
     expect tool.wait_for_exit(1s) == 3
     expect tool.stdout().lines().has("Resume with: --line S --play amber --report")
     expect tool.stderr().starts_with("nightshift: --out is left out")
-  })
-}
-
-test "--play refuses a folder, or a name in a missing one, before it starts" with scenarios {
-  with_tool(() => {
-    write_file("saved/keep.txt", "keep\n")
-    input = "best\nbest\nbest\n"
-    expect run_command("--line SSS --play both --out nodir/x.svg", input) == CommandResult {
-      exit_code: 1,
-      stderr: "nightshift: \"nodir/x.svg\": no such file or folder\n",
-    }
-
-    expect run_command("--line SSS --play both --out saved", input)
-      == CommandResult { exit_code: 1, stderr: "nightshift: \"saved\": it's a folder\n" }
-    expect run_command("--line SSS --play both --out nodir/x.svg 2-3", input)
-      == refusal("move 1 (2-3): that arm's team isn't on turn")
-
-    result = run_command("--line SSS --play both --out saved/match.svg 3-4", input: "best\nbest\n")
-    expect result.exit_code == 0
-      and result.stdout.ends_with("\nReplay with: --line SSS 3-4 2-1 3-4\n")
-    expect read_file("saved/match.svg") == run_command("--line SSS 3-4 2-1 3-4").stdout
-    expect read_file("saved/keep.txt") == "keep\n"
-  })
-}
-
-test "--play starts exactly when its match could be saved, and touches nothing to find out"
-    with scenarios {
-  name = each("", "folder/", "folder/../", "file/", "missing/", "missing/../")
-    + each("folder", "file", "new", ".", "..")
-    + each("", "/")
-  with_tool(() => {
-    write_file("file", "an earlier match")
-    write_file("folder/file", "another")
-    changes = main_host().edit_disk(disk => disk.changes_tried)
-    left = run_command("--line S --play amber --report --out {name}", input: "quit\n")
-    expect main_host().edit_disk(disk => disk.changes_tried) == changes
-
-    if run_command("--line S --report --out {name}").exit_code == 0 {
-      expect left.exit_code == 3 and left.stderr == ""
-    } else {
-      expect left.exit_code == 1 and left.stdout == "" and left.stderr.contains("folder")
-    }
   })
 }
