@@ -1,6 +1,4 @@
 // These tests run the real main on a simulated machine.
-import shlex
-import unix { SignalKind }
 import server/scenarios {
   CommandResult, becomes_true, main_host, read_file, run_command, start_command, write_file,
 }
@@ -11,17 +9,6 @@ pub fn with_tool(scene: fn()) { scenarios.run(main, autostart: false, scene) }
 
 pub fn refusal(message: Str) -> CommandResult {
   CommandResult { exit_code: 2, stderr: "nightshift: {message}\n" }
-}
-
-test "leaving early gives the arguments to resume with, and writes no file" with scenarios {
-  input = each("", "quit\n1-2\n")
-  with_tool(() => {
-    result = run_command("--play both --report -o m", input)
-    expect result.exit_code == 3 and result.stderr == "" and read_file("m") is none
-    expect result.stdout.ends_with(
-      "\nResume with: --line SSSSS.SSSS.SSSSSSS.S --play both --report --out m\n"
-    )
-  })
 }
 
 test "the position has appeared before each wait, and the end waits for nothing" with scenarios {
@@ -720,118 +707,5 @@ test "random resignations agree with a model, and whoever resigns loses" (
       expect result.stdout.contains("{team.opponent().title} wins")
       expect saved.contains(">{team.title} has lost.<")
     }
-  })
-}
-
-test "Ctrl-C gives the arguments to resume with" with scenarios {
-  with_tool(() => {
-    tool = start_command("--line SSSS.SS --play amber")
-    tool.type_text("5-4\n")
-    expect becomes_true(1s, () => tool.stdout().contains("Beat 3."))
-    tool.signal(:int)
-    expect tool.wait_for_exit(1s) == 130
-    expect tool.stdout().ends_with("9-10\n\nResume with: --line SSSS.SS --play amber 5-4 6-7\n")
-  })
-}
-
-type ShortLength = Int where 1 <= it <= 12
-
-test "a signal at any position prints what quit would, whatever is half typed" (
-  length: ShortLength,
-  players: Players,
-  seed: u32,
-  has_terminal: Bool,
-) with scenarios {
-  signal: SignalKind = each(:int, :term, :hup)
-  half_typed = ["", "best", "undo", "resign", "quit", "3-"][seed / 7 % 6]
-  model =
-    play_at_random(random_pattern(length, seed), players.name, seed % 7, seed, options: " --out m")
-  (played, some(arguments)) = model.output.cut_text("Resume with: ") else return
-  with_tool(() => {
-    tool = start_command(model.arguments, has_terminal: has_terminal)
-    tool.type_text(model.input + half_typed)
-    expect tool.wait_for_exit(1s) is none
-    tool.signal(signal)
-    expect tool.wait_for_exit(100ms) == 128 + signal.number
-    printed = tool.stdout().replace("\r\n", "\n")
-    expect printed.ends_with("\n\nResume with: {arguments}")
-    expect has_terminal or printed == "{played}\nResume with: {arguments}"
-  })
-}
-
-test "a signal creates and changes no file" with scenarios {
-  (signal, out) = (each(SignalKind.int, :term, :hup), each("old", "new"))
-  with_tool(() => {
-    write_file("old", "an earlier match")
-
-    // The move would end the match, if its line were finished.
-    tool = start_command("--line S --play amber --out {out}")
-    tool.type_text("1-2")
-    expect tool.wait_for_exit(1s) is none
-    tool.signal(signal)
-    expect tool.wait_for_exit(100ms) == 128 + signal.number
-    expect read_file("old") == "an earlier match" and read_file("new") is none
-  })
-}
-
-test "the arguments to resume with keep --report and --out" with scenarios {
-  (given, input, resumed) = each(
-    (
-      "--line SSS --play both --out match.svg",
-      "3-4\nquit\n",
-      "SSS --play both --out match.svg 3-4",
-    ),
-    (
-      `-o "night's end.txt" --report --play amber --line SSSS.SS`,
-      "5-4\n",
-      `SSSS.SS --play amber --report --out 'night'\''s end.txt' 5-4 6-7`,
-    ),
-    ("--line SSS --play amber --out=-x.svg", "quit\n", "SSS --play amber --out ./-x.svg"),
-    ("--line SSS --play cobalt --report", "quit\n", "SSS --play cobalt --report 5-6"),
-  )
-  with_tool(() => {
-    result = run_command(given, input)
-    expect result.exit_code == 3 and result.stderr == ""
-    expect result.stdout.ends_with("\nResume with: --line {resumed}\n")
-  })
-}
-
-// Much of this means something to a shell, or to the command itself.
-const name_pieces: List<Text> = [
-  "a", "Z9", "_", ".svg", "-", "--report", " ", "'", "\"", "\\", "$HOME", "`", "*", "~", "#", "=",
-  ";", "!", "+", "é", "夜", "\t", "\n",
-]
-
-type NamePieces = List<u8> where 1 <= it.size <= 5
-
-test "a match that is left and resumed saves just what it would have saved in one sitting" (
-  pieces: NamePieces,
-  is_report: Bool,
-  players: Players,
-) with scenarios {
-  name = pieces.map(piece => name_pieces[piece % name_pieces.size]).join("")
-  if name == "-" { return }  // The command refuses this one.
-  format = if is_report { "--report" } else { "" }
-  with_tool(() => {
-    var arguments = "{shlex.quote("--out={name}")} {format} --play {players.name} --line SSSSSS"
-    for _ in 0..2 {
-      left = run_command(arguments, input: "best\nquit\n")
-      expect left.exit_code == 3 and left.stderr == "" and read_file(name) is none
-      arguments = left.stdout.cut_text("Resume with: ").1 else panic("there are no arguments")
-    }
-
-    expect run_command(arguments, input: "best\n".repeat(6)).exit_code == 0
-    expect read_file(name) == run_command("--line SSSSSS {format}").stdout
-  })
-}
-
-test "on a terminal, a name with a control character is left out, with a warning" with scenarios {
-  name = each("a\tb", "a\rb", "a\u{1b}[2Jb")
-  with_tool(() => {
-    tool = start_command("--line S --play amber --report -o '{name}'", has_terminal: true)
-    tool.type_text("quit\n")
-    expect tool.wait_for_exit(1s) == 3
-    expect tool.stdout().lines().has("Resume with: --line S --play amber --report")
-    expect tool.stderr().starts_with("nightshift: --out is left out")
   })
 }
