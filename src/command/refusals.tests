@@ -17,6 +17,26 @@ test "bad input is refused, and nothing is written" with scenarios {
   })
 }
 
+test "a line of 65 slots is refused, even if it ends in gaps" with scenarios {
+  with_tool(() => {
+    expect run_command("--line S{".".repeat(64)} --report")
+      == refusal("--line: a line has at most 64 slots")
+  })
+}
+
+test "a misspelled move is reported ahead of an earlier one that is forbidden" with scenarios {
+  with_tool(() => {
+    expect run_command("--line SSS 2-3 3-5")
+      == refusal("move 2 (3-5): expected best, or two neighbors from 1 to 10, as in 3-4")
+  })
+}
+
+test "a move that is left over is refused, and no report is printed" with scenarios {
+  with_tool(() => {
+    expect run_command("--line S --report 1-2 best") == refusal("move 2 (best): the match is over")
+  })
+}
+
 test "--play refuses bad arguments too, and prints nothing" with scenarios {
   with_tool(() => {
     expect run_command("--line SSS.SS --play amber 1-2 2-3", input: "best\n")

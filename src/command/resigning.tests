@@ -279,3 +279,50 @@ test "with both teams played in person, the team on turn resigns" with scenarios
       """
   })
 }
+
+test "each team is refused while it's the favorite, and may resign once it isn't" with scenarios {
+  with_tool(() => {
+    input = "resign\n1-2\nresign\nbest\nresign\n"
+    result = run_command("--line SSS.SS --play both", input)
+    expect result.exit_code == 0
+    expect result.stderr
+      == "nightshift: Amber can't resign, since the solver would win the match for it\n"
+        + "nightshift: Cobalt can't resign, since the solver would win the match for it\n"
+    expect result.stdout == """
+      beat  bays   move          score    solver                 owed bows
+         0                       0-0      Amber by 2
+
+      Beat 1. Amber 0, Cobalt 0.
+       1    3    5    7    9
+      [S]  [S]  [S]  [.]  [S]  S
+       2    4    6    8    10
+      Amber may bow: 1-2 3-2 3-4 5-4 5-6 7-6 7-8 9-8 9-10
+         1  SSS.S  Amber 1-2     1-0      Cobalt by 1
+
+      Beat 2. Amber 1, Cobalt 0.
+       1    3    5    7    9
+      [S]  [S]  [.]  [S]  [S]
+       2>   4    6    8    10
+      Cobalt may bow: 4-3 4-5 6-5 6-7 8-7 8-9 10-9
+         2  SS.SS  Cobalt 10-9   1-2      Cobalt by 1            2-3
+
+      Beat 3. Amber 1, Cobalt 2.
+       1    3>   5    7    9<
+      [S]  [.]  [S]  [S]  [.]
+       2    4    6    8    10
+      Amber may bow: 1-2 5-4 5-6 7-6 7-8
+      Amber resigns.
+         3  S.SS.  Amber 1-2     2-2      Cobalt by 1            3-4 9-8 (arm 3 locks) (arm 9 locks)
+         4  .SS..  Cobalt 6-7    2-4      Cobalt by 1            2-3 4-5 8-7 (arm 2 locks) (arm 8 locks)
+      Amber's defeat is now certain.
+         5  SS...  Amber 1-2     3-4      Cobalt by 1            5-6 7-6 7-8 (arm 5 locks) (arm 7 locks)
+         6  S....  Cobalt 4-3    3-4      Cobalt by 1            6-5 6-7 (arm 4 locks) (arm 6 locks)
+
+      Cobalt wins by 4 welds to 3.
+      Amber's defeat was certain after beat 4.
+      Mistake on beat 1: 1-2 (Cobalt by 1). Best was 5-6 (Amber by 2).
+      Replay with: --line SSS.SS 1-2 10-9 1-2 6-7 1-2 4-3
+
+      """
+  })
+}

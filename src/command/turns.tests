@@ -106,3 +106,25 @@ test "nothing is read after the match's last move" with scenarios {
       """
   })
 }
+
+test "nothing is read if the listed moves finish the match" with scenarios {
+  with_tool(() => {
+    result = run_command("--line SS --play amber 3-2 4-3", input: "undo\nquit\n")
+    expect result.exit_code == 0 and result.stderr == ""
+    expect result.stdout == """
+      beat  bays   move          score    solver                 owed bows
+         0                       0-0      Cobalt on a tie-break
+         1  SS...  Amber 3-2     1-0      Cobalt on a tie-break
+      Amber's defeat is now certain.
+         2  S....  Cobalt 4-3    1-1      Cobalt on a tie-break  2-1 (arm 4 locks)
+         3  .....  Amber waits   1-1      Cobalt on a tie-break  1-wall 3-2 (arm 1 locks) (arm 3 locks)
+         4  .....  Cobalt waits  1-1      Cobalt on a tie-break  2-1 (arm 2 locks)
+
+      Level on welds and arms. Cobalt wins, since Amber started it.
+      Amber's defeat was certain after beat 1.
+      No mistakes.
+      Replay with: --line SS 3-2 4-3
+
+      """
+  })
+}
