@@ -2,7 +2,7 @@
 // each beat. They find things by where they are and how they look, and take no place or color from
 // the code that draws them.
 import duel/game { Game }
-import duel/hall { Bow, Line, Side, Station, Team, arm_count, team_at }
+import duel/hall { Bow, Line, Side, Station, Team, arm_count, max_line_length, team_at }
 import duel/position { Position }
 import duel/replay { Beat, Replay }
 import /src/matches { LineLength, blundering, blundering_on }
@@ -68,7 +68,8 @@ fn watch(replay: Replay) {
       leaving: viewer.frame(cue.end - 1),
     }
 
-    check_sedans(frames, beat)
+    check_floor_shot(frames)
+    check_sedans(frames, replay.opening.position.line, index)
     check_arms(frames, beat)
     check_flashes(frames, beat)
     check_weld_marks(frames, beat)
@@ -81,6 +82,11 @@ fn watch(replay: Replay) {
 
   check_first_and_last_words(viewer, replay, schedule)
   check_camera(viewer, replay, schedule)
+
+  // No sedan or arrow is drawn besides those that were seen.
+  bows = replay.beats.flat_map(beat => beat.bows())
+  expect viewer.uses_of("#sedan") == replay.opening.position.line.sedan_count()
+  expect viewer.uses_of("#debt") == bows.count(bow => has_recipient(bow))
 
   expect arrows_in(viewer.frame(schedule.final_whistle)).is_empty()
   for time in [schedule.final_whistle, schedule.length - 1] {
@@ -106,30 +112,31 @@ fn bay_under(x: Int) -> Int { (x - first_marking).floor_div(bay_width) }
 
 fn all_of(frame: [Shape], kind: Str) -> List<Shape> { frame.filter(shape => shape.kind == kind) }
 
+fn are_solid(shapes: [Shape]) -> Bool { shapes.all(shape => shape.opacity == 1) }
+
 fn only<T: Copy>(items: [T]) -> T {
   expect items.size == 1
   items[0]
 }
 
-// Returns the sedans that haven't left the hall. Each has to stand in the middle of its slot.
-fn line_in(frame: [Shape]) -> Line {
-  var sedans: u64 = 0
-  for sedan in all_of(frame, "#sedan") {
+// Returns each sedan's slot, which is negative once it has left the hall. It has to stand in the
+// middle of that slot.
+fn slots_in(frame: [Shape]) -> List<Int> {
+  all_of(frame, "#sedan").map(sedan => {
     slot = bay_under(sedan.x)
-    expect (sedan.x - (first_marking + slot * bay_width + bay_width / 2)).abs() <= 1
-    expect sedan.y == belt_y
-    if slot >= 0 { sedans += u64(1) << slot }
-  }
-
-  Line { sedans }
+    expect (sedan.x, sedan.y) == (first_marking + slot * bay_width + bay_width / 2, belt_y)
+    slot
+  })
 }
 
-fn check_sedans(frames: Frames, beat: Beat) {
+// The line keeps all of its sedans, and moves one bay at the end of each beat.
+fn check_sedans(frames: Frames, line: Line, beats_played: Int) {
+  slots = List.filled_by(max_line_length, slot => slot).filter(slot => line.has_sedan(slot))
   for frame in [frames.stoop, frames.contact, frames.rise, frames.advance] {
-    expect line_in(frame) == beat.before.line
+    expect slots_in(frame) == slots.map(slot => slot - beats_played)
   }
 
-  expect line_in(frames.leaving) == beat.after.position.line
+  expect slots_in(frames.leaving) == slots.map(slot => slot - beats_played - 1)
 }
 
 type Pose = upright | bowing(Side) | face_down
@@ -179,6 +186,7 @@ fn check_arms(frames: Frames, beat: Beat) {
     expect landing.pose() == (bows.first() else before)
     expect lifting.pose() == (bows.last() else before)
     expect arm_in(frames.advance, station).pose() == after
+    expect arm_in(frames.leaving, station).pose() == after
     expect bows.is_empty() or [landing, lifting].all(arm => bay_under(arm.head.0) == station / 2)
     expect landing.is_painted == (before == :upright) and lifting.is_painted == (after == :upright)
   }
@@ -218,7 +226,7 @@ fn check_flashes(frames: Frames, beat: Beat) {
       bows.push(Bow { station, side })
     }
 
-    expect bows_at(frame, sparks_in(frame)) == welding
+    expect bows_at(frame, sparks_in(frame)) == welding and are_solid(sparks_in(frame))
     expect bows_at(frame, all_of(frame, "#fault")) == missing
   }
 
@@ -273,13 +281,15 @@ fn arrows_in(frame: [Shape]) -> Set<Bow> {
   bows
 }
 
+fn has_recipient(bow: Bow) -> Bool { 0 <= bow.station + bow.side.step < arm_count }
+
 // An arrow flies from each bow to its recipient, and hangs there just while a bow is owed.
 fn check_arrows(frames: Frames, beat: Beat) {
   owed = beat.bows().filter(bow => beat.move != :bow(bow))
   expect arrows_in(frames.stoop) == Set.of(owed)
   expect arrows_in(frames.contact).is_empty()
 
-  passed = beat.bows().filter(bow => 0 <= bow.station + bow.side.step < arm_count)
+  passed = beat.bows().filter(bow => has_recipient(bow))
   leaving = all_of(frames.departure, "#debt")
   expect leaving.map(arrow => side_of(arrow)) == passed.map(bow => bow.side)
   for index, arrow in leaving {
@@ -303,6 +313,7 @@ fn check_panels(frame: [Shape], game: Game) {
   for team in Team.all {
     panel = bar_in(frame).filter(shape => shape.color == paint(team) and shape.kind != "rect")
     expect panel.all(shape => (shape.x < 640) == (team == :amber))
+    expect are_solid(all_of(panel, "text"))
     expect all_of(panel, "text").map(text => text.words)
       == [team.title.upper_ascii(), "{game.welds(team)}"]
 
@@ -347,16 +358,22 @@ fn check_score_bar(frames: Frames, before: Game, after: Game) {
 }
 
 // The commentary is on the upper line of the captions, and the notice of defeat on the lower.
-fn words_between(frame: [Shape], top: Int, bottom: Int) -> List<Text> {
+fn captions_between(frame: [Shape], top: Int, bottom: Int) -> List<Shape> {
   shade = frame.find_last_where(shape => shape.kind == "rect" and shape.y == 600)
   all_of(frame[(shade else panic("there are no captions"))..], "text")
     .filter(text => top <= text.y < bottom)
-    .map(text => text.words)
 }
 
-fn remarks_in(frame: [Shape]) -> List<Text> { words_between(frame, 600, 670) }
+fn remarks_in(frame: [Shape]) -> List<Text> {
+  captions_between(frame, 600, 670).map(text => text.words)
+}
 
-fn notices_in(frame: [Shape]) -> List<Text> { words_between(frame, 670, 720) }
+// A remark fades in and out, but the notice doesn't.
+fn notices_in(frame: [Shape]) -> List<Text> {
+  notices = captions_between(frame, 670, 720)
+  expect are_solid(notices)
+  notices.map(text => text.words)
+}
 
 // Names the team that lost in the end, from when the solver finds that it can't win.
 fn notices_due(replay: Replay, beats_played: Int) -> List<Text> {
@@ -449,6 +466,14 @@ fn check_commentary(frames: Frames, replay: Replay, index: Int) {
   }
 }
 
+// The camera stays on the floor, at full size, from the start of a beat to its end.
+fn check_floor_shot(frames: Frames) {
+  for frame in [frames.stoop, frames.contact, frames.leaving] {
+    plant = only(all_of(frame, "#plant"))
+    expect (plant.x, plant.y, plant.scale) == (0, 0, 1)
+  }
+}
+
 // Whether the frame is filled by the stands, which reach from 410 above the floor shot to 216 into
 // it.
 fn is_on_seats(frame: [Shape]) -> Bool {
@@ -475,6 +500,10 @@ fn check_camera(viewer: Viewer, replay: Replay, schedule: Schedule) {
     expect is_on_seats(early) and is_on_seats(late)
     expect only(all_of(early, "#stands")).x != only(all_of(late, "#stands")).x
   }
+
+  // It cuts to them as each pan starts.
+  expect schedule.pans.size == pans.size
+  for pan in schedule.pans { expect is_on_seats(viewer.frame(pan.start)) }
 
   expect all_of(viewer.frame(1000), "#title-card").size == 1
   expect all_of(viewer.frame(schedule.cues[0].stoop), "#title-card").is_empty()

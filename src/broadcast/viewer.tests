@@ -154,10 +154,19 @@ fn Viewer.draw(self, index: Int, outer: Pen, time: Int, edit shapes: List<Shape>
     for child in element.children { @draw(child, pen, time, edit shapes) }
   } else if element.attributes.get("href") is some(href) {
     if not @ids.has(href) { panic("there is no {href} to use") }
-    shapes.push(shape_of("#{href.cut('-').1 else href[1..]}", element, pen, time))
+    shapes.push(shape_of(art_name(href), element, pen, time))
   } else {
     shapes.push(shape_of(element.tag, element, pen, time))
   }
+}
+
+fn art_name(href: Str) -> Text { "#{href.cut('-').1 else href[1..]}" }
+
+// Counts the uses of a piece of art, as in #sedan, whether or not they are ever seen.
+pub fn Viewer.uses_of(self, name: Str) -> Int {
+  @elements.count(
+    element => element.attributes.get("href") is some(href) and art_name(href) == name
+  )
 }
 
 // Something that a picture refers to, and that the page finds in an earlier one.
