@@ -7,6 +7,9 @@ import duel/replay { Order, Replay }
 
 pub type LineLength = Int where 1 <= it <= max_line_length
 
+// The sedans of a line of up to ten slots. Gaps are frequent, so its matches have many locks.
+pub type ShortLine = Int where 1 <= it < 1024
+
 // Long runs of sedans are slow to solve, so a run is at most this long.
 const longest_run = 6
 
@@ -23,16 +26,32 @@ pub fn random_pattern(length: LineLength, seed: u32) -> Text {
 
 // Most of the bows are chosen over sedans, so that arms last until late in the match.
 pub fn blundering_on(pattern: Str, seed: u32) -> Replay {
-  line = Line.parse(pattern)
-  var game = Game.new(line), rng = random.new(seed), orders = List<Order>()
-  while rng.choice(game.position.moves()) is some(any_move) {
+  var rng = random.new(seed)
+  played_by(Line.parse(pattern), game => {
+    any_move = try rng.choice(game.position.moves())
     safe = game.position.moves().filter(move => is_safe(game, move))
-    move = if rng.below(8) == 0 { any_move } else { rng.choice(safe) else any_move }
+    if rng.below(8) == 0 { any_move } else { rng.choice(safe) else any_move }
+  })
+}
+
+// Puts up to 54 gaps before a short line, and plays any move, however bad.
+pub fn blundering_after_gaps(sedans: ShortLine, seed: u32) -> Replay {
+  var rng = random.new(seed)
+  line = Line { sedans: u64(sedans) << rng.below(55) }
+  played_by(line, game => rng.choice(game.position.moves()))
+}
+
+// Records the match that `choose` plays. It returns none once there is no move left.
+fn played_by(line: Line, choose: fn(Game) -> Move?) -> Replay {
+  var game = Game.new(line), orders = List<Order>()
+  while choose(game) is some(move) {
     game.play(move)
     if move is :bow(bow) { orders.push(:bow(bow)) }
   }
 
-  Replay.play(line, orders)
+  replay = Replay.play(line, orders)
+  expect replay.ending() == game
+  replay
 }
 
 fn is_safe(game: Game, move: Move) -> Bool {

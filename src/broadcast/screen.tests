@@ -5,7 +5,7 @@ import duel/game { Game }
 import duel/hall { Bow, Line, Side, Station, Team, arm_count, max_line_length, team_at }
 import duel/position { Position }
 import duel/replay { Beat, Replay }
-import /src/matches { LineLength, blundering, blundering_on }
+import /src/matches { LineLength, ShortLine, blundering, blundering_after_gaps, blundering_on }
 import /src/report { result_text }
 import ./broadcast { broadcast }
 import ./schedule { Cue, Schedule }
@@ -14,6 +14,18 @@ import ./viewer { Shape, Viewer }
 test "the screen tells the truth about a blundering match" (length: LineLength, seed: u32) {
   set_time_limit(120s)
   watch(blundering(length, seed))
+}
+
+test "the screen tells the truth about a line that begins with dozens of gaps" (
+  sedans: ShortLine,
+  seed: u32,
+) {
+  set_time_limit(120s)
+  watch(blundering_after_gaps(sedans, seed))
+}
+
+test "the screen tells the truth about the solver's play on any short line" (sedans: ShortLine) {
+  watch(Replay.play(Line { sedans: u64(sedans) }, []))
 }
 
 test "the screen tells the truth about the solver's play" {
