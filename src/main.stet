@@ -6,7 +6,8 @@ import duel/hall { Line }
 import duel/replay { Order, Replay, solver_takes_over }
 import duel/solver { Solver }
 import ./broadcast/broadcast { broadcast }
-import ./dialog { Given, converse }
+import ./dialog/arguments { Given }
+import ./dialog/dialog { converse }
 import ./notation
 import ./report { report }
 import ./session { Players, Session }

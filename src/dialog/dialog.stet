@@ -1,5 +1,4 @@
 // Plays a match with a person, on standard input and output.
-import cli
 import io
 import sockets
 import system
@@ -7,17 +6,15 @@ import tasks
 import unicode
 import duel/replay { Beat, Replay }
 import duel/solver { Solver }
-import ./advice { Hint, Mistake, hints, mistakes }
-import ./board { board }
-import ./notation { move_text }
-import ./report { beat_row, closing_lines, opening_rows, verdict_text }
-import ./session { Session }
+import /src/advice { Hint, Mistake, hints, mistakes }
+import /src/board { board }
+import /src/notation { move_text }
+import /src/report { beat_row, closing_lines, opening_rows, verdict_text }
+import /src/session { Session }
+import ./arguments { Given }
 
 // How long a signal waits for output that nobody is reading, before it ends the program anyway.
 const signal_grace = 1s
-
-// What the command line asked for that a session doesn't hold. `pattern` is the line's text.
-pub data Given { pattern: Text, is_report: Bool, out: cli.File? }
 
 // Returns the finished match, or none if the person left before its end. After a signal it returns
 // none too, and that signal ends the program.
@@ -35,7 +32,7 @@ pub fn converse(take session: Session, edit solver: Solver, given: Given) -> Rep
   if not session.is_over() { return none }
   say(closing_lines(session.replay))
   say(mistake_lines(mistakes(edit solver, session.replay)))
-  say("Replay with: {arguments("--line {given.pattern}", session)}\n")
+  say("Replay with: {arguments.to_replay(session, given)}\n")
   session.replay
 }
 
@@ -55,35 +52,14 @@ fn take_turns(edit session: Session, edit solver: Solver) {
 }
 
 fn say_how_to_resume(session: Session, given: Given) {
-  var options = "--line {given.pattern} --play {session.players.name}"
-  if given.is_report { options.add(" --report") }
-  name = given.out.map(file => printable_name(file)) else none
-  if name is some(text) { options.add(" --out {file_argument(text)}") }
+  resumption = arguments.to_resume(session, given)
 
   // A signal may leave the cursor after a half-typed line, or a ^C.
   line_break = if tasks.is_canceled() { "\n" } else { "" }
-  say("{line_break}Resume with: {arguments(options, session)}\n")
-  if given.out is not none and name is none {
+  say("{line_break}Resume with: {resumption.arguments}\n")
+  if resumption.is_out_left_out {
     io.print_error("nightshift: --out is left out, since its name can't be printed exactly")
   }
-}
-
-// Returns none unless the name would come out as it is. A terminal obeys a control character, and
-// doesn't show it.
-fn printable_name(file: cli.File) -> Text? {
-  name = try file.setting().exact_bytes().into_text()
-  if Terminal.is_terminal(:output) and name.chars.any(c => c.is_unsafe_to_print()) { return none }
-  name
-}
-
-const needs_no_quotes =
-  ascii_set_where(c => c is 'a'..='z' | 'A'..='Z' | '0'..='9' | '.' | '_' | '-' | '/')
-
-// Writes a file's name so that a shell passes it on unchanged, and it isn't taken for an option.
-fn file_argument(name: Str) -> Text {
-  path = if name.starts_with("-") { "./{name}" } else { "{name}" }
-  if path.bytes.all(byte => needs_no_quotes.has(byte)) { return path }
-  "'{path.replace("'", `'\''`)}'"
 }
 
 // Prints even after a signal. It isn't buffered, so all of it has appeared before a wait for input.
@@ -182,9 +158,3 @@ fn mistake_lines(list: [Mistake]) -> Text {
 }
 
 fn judged(beat: Beat) -> Text { "{move_text(beat.move)} ({verdict_text(beat.verdict)})" }
-
-fn arguments(options: Str, session: Session) -> Text {
-  var text = "{options}"
-  for order in session.orders() { text.add(" {notation.order_text(order)}") }
-  text
-}
