@@ -4,14 +4,13 @@ import sockets
 import system
 import tasks
 import unicode
-import duel/replay { Beat, Replay }
+import duel/replay { Replay }
 import duel/solver { Solver }
-import /src/advice { Hint, Mistake, hints, mistakes }
-import /src/board { board }
-import /src/notation { move_text }
-import /src/report { beat_row, closing_lines, opening_rows, verdict_text }
+import /src/advice { hints, mistakes }
+import /src/notation
 import /src/session { Session }
 import ./arguments { Given }
+import ./replies
 
 // How long a signal waits for output that nobody is reading, before it ends the program anyway.
 const signal_grace = 1s
@@ -30,15 +29,14 @@ pub fn converse(take session: Session, edit solver: Solver, given: Given) -> Rep
   }
 
   if not session.is_over() { return none }
-  say(closing_lines(session.replay))
-  say(mistake_lines(mistakes(edit solver, session.replay)))
-  say("Replay with: {arguments.to_replay(session, given)}\n")
+  all_mistakes = mistakes(edit solver, session.replay)
+  say(replies.ending(session.replay, all_mistakes, arguments.to_replay(session, given)))
   session.replay
 }
 
 // Plays until the match is over or the person leaves.
 fn take_turns(edit session: Session, edit solver: Solver) {
-  say(opening_rows(session.replay) + announcement(session.replay, 0) + news(session, since: 0))
+  say(replies.opening(session))
   while not session.is_over() {
     command = read_command() else return
     if command == "quit" { return }
@@ -53,10 +51,7 @@ fn take_turns(edit session: Session, edit solver: Solver) {
 
 fn say_how_to_resume(session: Session, given: Given) {
   resumption = arguments.to_resume(session, given)
-
-  // A signal may leave the cursor after a half-typed line, or a ^C.
-  line_break = if tasks.is_canceled() { "\n" } else { "" }
-  say("{line_break}Resume with: {resumption.arguments}\n")
+  say(replies.parting(resumption.arguments, is_after_signal: tasks.is_canceled()))
   if resumption.is_out_left_out {
     io.print_error("nightshift: --out is left out, since its name can't be printed exactly")
   }
@@ -93,7 +88,7 @@ fn answer(edit session: Session, edit solver: Solver, command: Str) -> Text fail
   }
 
   if command == "hint" {
-    return hints(edit solver, session.game()).map(hint => hint_line(hint)).join("")
+    return replies.hint_lines(hints(edit solver, session.game()))
   }
 
   if command == "undo" {
@@ -101,7 +96,7 @@ fn answer(edit session: Session, edit solver: Solver, command: Str) -> Text fail
       fail Refused { reason: "there's no typed move to take back" }
     }
 
-    return news(session, since: session.played)
+    return replies.news(session, since: session.played)
   }
 
   since = session.played
@@ -113,48 +108,12 @@ fn answer(edit session: Session, edit solver: Solver, command: Str) -> Text fail
       }
     }
 
-    return "{team.title} resigns.\n{news(session, since)}"
+    return replies.resignation(team, session, since)
   }
 
   order = notation.parse_order(command)
     else fail Refused { reason: "{notation.expected_order}, or hint, undo, resign or quit" }
 
   session.play(edit solver, order) catch refusal { fail Refused { reason: "{refusal.message}" } }
-  news(session, since)
+  replies.news(session, since)
 }
-
-// The rows of the beats after the first `since`, and then the position, if there's a turn to play.
-fn news(session: Session, since: Int) -> Text {
-  var text = ""
-  for index in since..session.played {
-    text.add(beat_row(index + 1, session.replay.beats[index]))
-    text.add(announcement(session.replay, index + 1))
-  }
-
-  if not session.is_over() { text.add("\n{board(session.game(), session.played + 1)}") }
-  text
-}
-
-// What follows the report's row with this number.
-fn announcement(replay: Replay, row: Int) -> Text {
-  defeat = replay.defeat()
-  if defeat.beats_played == row { "{defeat.loser.title}'s defeat is now certain.\n" } else { "" }
-}
-
-fn hint_line(hint: Hint) -> Text {
-  mark = if hint.is_pick { " (best)" } else { "" }
-  "{move_text(hint.beat.move)}: {verdict_text(hint.beat.verdict)}{mark}\n"
-}
-
-fn mistake_lines(list: [Mistake]) -> Text {
-  if list.is_empty() { return "No mistakes.\n" }
-  var text = ""
-  for mistake in list {
-    text.add("Mistake on beat {mistake.number}: {judged(mistake.played)}. ")
-    text.add("Best was {judged(mistake.best)}.\n")
-  }
-
-  text
-}
-
-fn judged(beat: Beat) -> Text { "{move_text(beat.move)} ({verdict_text(beat.verdict)})" }
