@@ -36,7 +36,9 @@ Options is cli.Cli {
 
 type BadInput { message: Text }
 
-fn play(options: Options, edit solver: Solver) -> Replay {
+// Plays the moves on the command line, and lets the solver finish. With --play, the person then
+// takes over where those moves end.
+fn play_listed_moves(options: Options, edit solver: Solver) -> Replay {
   // The match is played on the line that was given, by all of the moves that were given.
   claim before Replay.play_with(_, line, orders) {
     line == Line.parse(options.line)
@@ -88,8 +90,8 @@ fn check_destination(path: Path) {
 
 fn main() -> u8 {
   // Nothing is written unless the line and every move were accepted.
-  claim before io.save_or_print(_, _) { play returned _ }
-  claim before converse(_, _, _) { play returned _ }
+  claim before io.save_or_print(_, _) { play_listed_moves returned _ }
+  claim before converse(_, _, _) { play_listed_moves returned _ }
 
   // Nor is a match saved that the person left unfinished.
   claim before io.save_or_print(_, _) { not converse returned none and converse never failed }
@@ -97,7 +99,7 @@ fn main() -> u8 {
 
   options = cli.read<Options>("nightshift") catch e { return cli.report(e) }
   var solver = Solver.new()
-  var replay = play(options, edit solver) catch e {
+  var replay = play_listed_moves(options, edit solver) catch e {
     return io.report(2, "nightshift: {system.unquoted_line(e.message)}")
   }
 
