@@ -1,8 +1,8 @@
-import duel/replay { Replay }
+import ./matches { replay_of }
 
 fn board_after(pattern: Str, words: Str) -> Text {
-  orders = words.words().map(word => notation.parse_order(word) else panic("not a move"))
-  board(Replay.play(Line.parse(pattern), orders).beats[orders.size - 1].after, orders.size + 1)
+  played = words.words().count()
+  board(replay_of(pattern, words).beats[played - 1].after, played + 1)
 }
 
 test "a board marks the arms that are locked or owe a bow" {

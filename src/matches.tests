@@ -1,9 +1,10 @@
-// Matches for the tests of the report and the picture, which have to tell any of them truly.
+// Matches for tests to use: written out as a person would list them, or played at random.
 import random
 import duel/game { Game }
 import duel/hall { Line, max_line_length }
 import duel/position { Move }
 import duel/replay { Order, Replay }
+import ./notation { parse_order }
 
 pub type LineLength = Int where 1 <= it <= max_line_length
 
@@ -12,6 +13,15 @@ pub type ShortLine = Int where 1 <= it < 1024
 
 // Long runs of sedans are slow to solve, so a run is at most this long.
 const longest_run = 6
+
+pub fn order_of(word: Str) -> Order { parse_order(word) else panic("{word} isn't a move") }
+
+pub fn orders_of(words: Str) -> List<Order> { words.words().map(word => order_of(word)) }
+
+// Plays moves such as "3-4 best 9-8", and lets the solver finish.
+pub fn replay_of(pattern: Str, words: Str) -> Replay {
+  Replay.play(Line.parse(pattern), orders_of(words))
+}
 
 // Plays at random on a random line.
 pub fn blundering(length: LineLength, seed: u32) -> Replay {

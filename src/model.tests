@@ -1,5 +1,5 @@
-// A plain model of --play, from the ticket's words, and a person who types at random. It goes a
-// beat at a time, and shares only the library and the report's rows with the real thing.
+// A plain model of --play, as README.md and NOTES.md describe it, and a person who types at random.
+// It goes a beat at a time, and shares only the library and the report's rows with the real thing.
 import random
 import duel/game { Game }
 import duel/hall { Bow, Line, Team }

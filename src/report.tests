@@ -1,15 +1,8 @@
-import duel/hall { Line, Team }
-import ./matches { LineLength, blundering }
-
-fn replay_of(pattern: Str, words: [Str]) -> Replay {
-  Replay.play(
-    Line.parse(pattern),
-    words.map(word => notation.parse_order(word) else panic("not a move")),
-  )
-}
+import duel/hall { Team }
+import ./matches { LineLength, blundering, replay_of }
 
 test "a report has a row for each beat" {
-  expect report(replay_of("SS", ["3-2", "4-3"])) == """
+  expect report(replay_of("SS", "3-2 4-3")) == """
     beat  bays   move          score    solver                 owed bows
        0                       0-0      Cobalt on a tie-break
        1  SS...  Amber 3-2     1-0      Cobalt on a tie-break
@@ -24,8 +17,8 @@ test "a report has a row for each beat" {
 }
 
 test "a result says what decided it" {
-  expect result_text(replay_of("S", ["1-2"]).ending()) == "Amber wins by 1 weld to 0."
-  expect result_text(replay_of("S", ["3-2"]).ending())
+  expect result_text(replay_of("S", "1-2").ending()) == "Amber wins by 1 weld to 0."
+  expect result_text(replay_of("S", "3-2").ending())
     == "Level on welds. Cobalt wins on arms standing, 4 to 3."
 }
 
