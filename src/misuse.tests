@@ -1,9 +1,8 @@
 // A caller that asks the library about a bow that can't happen is stopped, and gets no answer.
-import duel { Bow, Line, Replay }
+import duel { Line, Replay }
 import sim
 import tasks
-
-fn right(station: Int) -> Bow { Bow { station, side: :right } }
+import duel/samples { right }
 
 // Arm 3 locks on the first beat, so the ripple that arm 2 starts on the second stops there.
 fn with_arm_3_locked() -> Replay {

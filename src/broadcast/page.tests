@@ -1,12 +1,13 @@
 // These tests paste broadcasts into one page, where each has to play just as it does alone.
-import duel/hall { Bow, Line }
+import duel/hall { Line }
 import duel/replay { Replay }
+import duel/samples { right }
 import /src/matches { blundering, blundering_on, random_pattern }
 import ./broadcast { broadcast }
 import ./viewer { Viewer }
 
 fn opened_by(station: Int) -> Text {
-  broadcast(Replay.play(Line.parse("SSSSSS"), [:bow(Bow { station, side: :right })]))
+  broadcast(Replay.play(Line.parse("SSSSSS"), [:bow(right(station))]))
 }
 
 test "a broadcast doesn't show the arms of the one before it" {

@@ -5,6 +5,7 @@ import duel/game { Game }
 import duel/hall { Bow, Line, Side, Station, Team, arm_count, max_line_length, team_at }
 import duel/position { Position }
 import duel/replay { Beat, Replay }
+import duel/samples { right }
 import /src/matches { LineLength, ShortLine, blundering, blundering_after_gaps, blundering_on }
 import /src/report { result_text }
 import ./broadcast { broadcast }
@@ -41,7 +42,7 @@ test "the screen tells the truth about a match that is busy to the end of the lo
 
 test "a bow to the wall leaves its mark on the sedan, and not behind it" {
   // Arm 9 bows to arm 10, which welds the sixth sedan as it bows to the wall.
-  replay = Replay.play(Line.parse("SSSSSS"), [:bow(Bow { station: 8, side: :right })])
+  replay = Replay.play(Line.parse("SSSSSS"), [:bow(right(8))])
   frame = Viewer(broadcast(replay)).frame(Schedule.of(replay).cues[1].rise)
   mark = only(marks_in(frame, :cobalt).filter(mark => bay_under(mark.x) == 4))
   sedan = only(all_of(frame, "#sedan").filter(sedan => bay_under(sedan.x) == 4))

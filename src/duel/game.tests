@@ -1,5 +1,5 @@
 import random
-import ./hall { Bow }
+import ./samples { left, right }
 
 fn played(pattern: Str, moves: [Move]) -> Game {
   var game = Game.new(Line.parse(pattern))
@@ -13,31 +13,27 @@ fn finished(pattern: Str, moves: [Move]) -> Game {
   game
 }
 
-fn left(station: hall.Station) -> Move { :bow(Bow { station, side: :left }) }
-
-fn right(station: hall.Station) -> Move { :bow(Bow { station, side: :right }) }
-
 test "more welds win, however many arms they cost" {
-  position = finished("S", [left(2)]).position
+  position = finished("S", [:bow(left(2))]).position
   expect position.standing(:amber) == 3 and position.standing(:cobalt) == 4
   expect Game { position, amber_welds: 1, cobalt_welds: 0 }.winner() == :amber
 }
 
 test "on level welds, more arms standing win" {
-  position = finished("S", [right(0)]).position
+  position = finished("S", [:bow(right(0))]).position
   expect position.standing(:amber) == 1 and position.standing(:cobalt) == 0
   expect Game { position, amber_welds: 1, cobalt_welds: 1 }.winner() == :amber
   expect Game { position, amber_welds: 1, cobalt_welds: 2 }.winner() == :cobalt
 }
 
 test "if all is level, the team that bowed first loses" {
-  game = finished("S", [right(8)])
+  game = finished("S", [:bow(right(8))])
   expect game.amber_welds == 0 and game.cobalt_welds == 0
   expect game.position.standing(:amber) == 4 and game.position.standing(:cobalt) == 4
   expect game.winner() == :cobalt
 }
 
-test "nobody has won while a bow is owed" { expect played("S", [right(0)]).winner() is none }
+test "nobody has won while a bow is owed" { expect played("S", [:bow(right(0))]).winner() is none }
 
 // The rules again, as the spec tells them, with a list of travelling nods and arms numbered from 1.
 type Model {
@@ -87,7 +83,7 @@ fn Model.winner(self) -> Team {
 
 fn as_move(offer: (Int, Int)?) -> Move {
   (arm, step) = offer else return :wait
-  if step < 0 { left(arm - 1) } else { right(arm - 1) }
+  :bow(if step < 0 { left(arm - 1) } else { right(arm - 1) })
 }
 
 test "a whole match agrees with a plain model" (sedans: u64, more_sedans: u64, seed: u32) {

@@ -1,29 +1,27 @@
-fn left(station: Station) -> Order { :bow(Bow { station, side: :left }) }
-
-fn right(station: Station) -> Order { :bow(Bow { station, side: :right }) }
+import ./samples { left, right }
 
 test "orders are played in turn, and the solver finishes the match" {
-  replay = Replay.play(Line.parse("SSSSSS"), [right(2), :best, right(0)])
-  expect replay.beats[0].bows() == [Bow { station: 2, side: :right }]
-  expect replay.beats[2].move == :bow(Bow { station: 0, side: :right })
+  replay = Replay.play(Line.parse("SSSSSS"), [:bow(right(2)), :best, :bow(right(0))])
+  expect replay.beats[0].bows() == [right(2)]
+  expect replay.beats[2].move == :bow(right(0))
   expect replay.ending().position.is_over()
 }
 
 test "a forbidden order is refused by its number" {
-  expect Replay.play(Line.parse("SSSSSS"), [right(2), left(3)]) fails RefusedOrder {
+  expect Replay.play(Line.parse("SSSSSS"), [:bow(right(2)), :bow(left(3))]) fails RefusedOrder {
     number: 2,
     refusal: :busy,
   }
 
-  expect Replay.play(Line.parse("S"), [right(0), left(5)]) fails RefusedOrder {
+  expect Replay.play(Line.parse("S"), [:bow(right(0)), :bow(left(5))]) fails RefusedOrder {
     number: 2,
     refusal: :match_over,
   }
 }
 
 test "one nod ruins somebody five beats later" {
-  replay = Replay.play(Line.parse("SSSSSS.SSS"), [left(8)])
-  ruined = Bow { station: 3, side: :left }
+  replay = Replay.play(Line.parse("SSSSSS.SSS"), [:bow(left(8))])
+  ruined = left(3)
   expect replay.beats[5].bows().has(ruined) and replay.beats[5].locks(3)
   expect replay.ripple_age(5, ruined) == 5
 }
@@ -44,14 +42,14 @@ test "a solver that has played other matches plays the same one" (sedans: ShortL
   line = Line { sedans: u64(sedans) }
   var solver = Solver.new()
   _ = Replay.play_with(edit solver, Line.parse("SSS.SS"), [])
-  _ = Replay.play_with(edit solver, line, [right(0)])
-  expect Replay.play_with(edit solver, line, [left(4)]) == Replay.play(line, [left(4)])
+  _ = Replay.play_with(edit solver, line, [:bow(right(0))])
+  expect Replay.play_with(edit solver, line, [:bow(left(4))]) == Replay.play(line, [:bow(left(4))])
 }
 
 test "a match's orders spell out the solver's bows, and leave out the waits" {
   replay = Replay.play(Line.parse("SSS"), [:best])
   expect replay.orders(0).is_empty()
-  expect replay.orders(2) == [right(4), left(3)]
-  expect replay.orders(6) == [right(4), left(3), right(0)]
+  expect replay.orders(2) == [:bow(right(4)), :bow(left(3))]
+  expect replay.orders(6) == [:bow(right(4)), :bow(left(3)), :bow(right(0))]
   expect Replay.play(Line.parse("SSS"), replay.orders(6)) == replay
 }
