@@ -1,6 +1,5 @@
 import duel/hall { Line }
-
-type ShortLine = Int where 1 <= it < 256
+import duel/samples { ShortLine }
 
 test "each hint is the beat that its move would make, and the pick is best's" (sedans: ShortLine) {
   line = Line { sedans: u64(sedans) }

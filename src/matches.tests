@@ -4,12 +4,11 @@ import duel/game { Game }
 import duel/hall { Line, max_line_length }
 import duel/position { Move }
 import duel/replay { Order, Replay }
+import duel/samples { ShortLine }
 import ./notation { parse_order }
 
 pub type LineLength = Int where 1 <= it <= max_line_length
-
-// The sedans of a line of up to ten slots. Gaps are frequent, so its matches have many locks.
-pub type ShortLine = Int where 1 <= it < 1024
+pub type ShortLength = Int where 1 <= it <= 12
 
 // Long runs of sedans are slow to solve, so a run is at most this long.
 const longest_run = 6

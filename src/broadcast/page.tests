@@ -2,7 +2,7 @@
 import duel/hall { Line }
 import duel/replay { Replay }
 import duel/samples { right }
-import /src/matches { blundering, blundering_on, random_pattern }
+import /src/matches { ShortLength, blundering, blundering_on, random_pattern }
 import ./broadcast { broadcast }
 import ./viewer { Viewer }
 
@@ -14,8 +14,6 @@ test "a broadcast doesn't show the arms of the one before it" {
   (first, second) = (opened_by(2), opened_by(8))
   expect Viewer.of_page([first, second]).frame(9700, picture: 1) == Viewer(second).frame(9700)
 }
-
-type ShortLength = Int where 1 <= it <= 12
 
 // Even the art that they have in common isn't safe to share. A browser doesn't paint a gradient or
 // a marker from a picture that is hidden.

@@ -5,8 +5,8 @@ import duel/game { Game }
 import duel/hall { Bow, Line, Side, Station, Team, arm_count, max_line_length, team_at }
 import duel/position { Position }
 import duel/replay { Beat, Replay }
-import duel/samples { right }
-import /src/matches { LineLength, ShortLine, blundering, blundering_after_gaps, blundering_on }
+import duel/samples { ShortLine, right }
+import /src/matches { LineLength, blundering, blundering_after_gaps, blundering_on }
 import /src/report { result_text }
 import ./broadcast { broadcast }
 import ./schedule { Cue, Schedule }

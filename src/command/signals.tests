@@ -2,7 +2,7 @@
 import unix { SignalKind }
 import server/scenarios { becomes_true, read_file, start_command, write_file }
 import /src/main { with_tool }
-import /src/matches { random_pattern }
+import /src/matches { ShortLength, random_pattern }
 import /src/model { play_at_random }
 import /src/session { Players }
 
@@ -31,8 +31,6 @@ test "a signal creates and changes no file" with scenarios {
     expect read_file("old") == "an earlier match" and read_file("new") is none
   })
 }
-
-type ShortLength = Int where 1 <= it <= 12
 
 test "a signal at any position prints what quit would, whatever is half typed" (
   length: ShortLength,

@@ -1,4 +1,4 @@
-import ./samples { left, right }
+import ./samples { ShortLine, left, right }
 
 test "orders are played in turn, and the solver finishes the match" {
   replay = Replay.play(Line.parse("SSSSSS"), [:bow(right(2)), :best, :bow(right(0))])
@@ -25,8 +25,6 @@ test "one nod ruins somebody five beats later" {
   expect replay.beats[5].bows().has(ruined) and replay.beats[5].locks(3)
   expect replay.ripple_age(5, ruined) == 5
 }
-
-type ShortLine = Int where 1 <= it < 256
 
 test "the team that is named stays doomed, and loses" (sedans: ShortLine) {
   replay = Replay.play(Line { sedans: u64(sedans) }, [])

@@ -1,5 +1,6 @@
 import random
 import ./hall { Line }
+import ./samples { ShortLine, TinyLine }
 
 // The winners of every way to finish a match.
 fn possible_winners(game: Game) -> Set<Team> {
@@ -14,10 +15,7 @@ fn possible_winners(game: Game) -> Set<Team> {
   winners
 }
 
-type ShortLine = Int where 1 <= it < 32
-type MediumLine = Int where 1 <= it < 128
-
-test "a team is doomed exactly when it wins no continuation" (sedans: ShortLine, seed: u32) {
+test "a team is doomed exactly when it wins no continuation" (sedans: TinyLine, seed: u32) {
   var game = Game.new(Line { sedans: u64(sedans) }), solver = Solver.new(), rng = random.new(seed)
   while rng.choice(game.position.moves()) is some(move) {
     game.play(move)
@@ -26,7 +24,7 @@ test "a team is doomed exactly when it wins no continuation" (sedans: ShortLine,
   }
 }
 
-test "perfect play ends just as the opening verdict says" (sedans: MediumLine, seed: u32) {
+test "perfect play ends just as the opening verdict says" (sedans: ShortLine, seed: u32) {
   var game = Game.new(Line { sedans: u64(sedans) }), solver = Solver.new(), rng = random.new(seed)
   verdict = solver.verdict(game)
   while rng.choice(solver.best_moves(game.position)) is some(move) { game.play(move) }
@@ -34,7 +32,7 @@ test "perfect play ends just as the opening verdict says" (sedans: MediumLine, s
   expect game.welds(verdict.favorite) - game.welds(verdict.favorite.opponent()) == verdict.margin
 }
 
-test "the favorite beats an opponent that plays at random" (sedans: MediumLine, seed: u32) {
+test "the favorite beats an opponent that plays at random" (sedans: ShortLine, seed: u32) {
   var game = Game.new(Line { sedans: u64(sedans) }), solver = Solver.new(), rng = random.new(seed)
   favorite = solver.verdict(game).favorite
   while not game.position.is_over() {
