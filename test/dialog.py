@@ -8,8 +8,8 @@ import time
 
 PROGRAM = os.environ["PROGRAM"]
 
-# The slow line of run.sh.
-LINE = "SSSS.SSSSSSSSSSSS.SSSSSSSSSSSSSSSSSSSSSS.SSSSSSSSS.SSSSSSS.SSSSS"
+with open(os.path.join(os.path.dirname(__file__), "slow_line.txt")) as slow_line:
+    LINE = slow_line.read().strip()
 
 
 def read_through(source, *markers):

@@ -2,12 +2,7 @@
 # Adds the library to a new project, as its users would, and plays a match there.
 set -eu
 
-library=$(cd "$(dirname "$0")/../src/duel" && pwd)
-stet new client tool empty
-cd client
-stet add "$library" night/duel
-
-cat > src/main.stet <<'END'
+sh "$(dirname "$0")/new_client.sh" <<'END'
 import night/duel { Bow, Game, Line, Replay, Solver }
 
 fn main() {
@@ -22,5 +17,6 @@ fn main() {
 }
 END
 
+cd client
 stet run src/main.stet > played
 printf 'Amber by 3\nCobalt lost on beat 5\n' | diff - played

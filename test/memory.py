@@ -4,7 +4,7 @@ import os
 import random
 import subprocess
 
-CLIENT = """
+CLIENT = """\
 import night/duel { Line, Replay, Solver }
 
 fn main() {
@@ -16,12 +16,9 @@ fn main() {
 }
 """
 
-library = os.path.join(os.path.dirname(os.path.abspath(__file__)), "../src/duel")
-subprocess.run(["stet", "new", "client", "tool", "empty"], check=True)
+new_client = os.path.join(os.path.dirname(__file__), "new_client.sh")
+subprocess.run(["sh", new_client], input=CLIENT, text=True, check=True)
 os.chdir("client")
-subprocess.run(["stet", "add", library, "night/duel"], check=True)
-with open("src/main.stet", "w") as source:
-    source.write(CLIENT)
 subprocess.run(["stet", "build"], check=True)
 
 

@@ -12,7 +12,7 @@ grep -q '>Amber has lost\.<' match.svg
 "$PROGRAM" --report | grep -q "^Amber's defeat was certain after beat 15\.$"
 
 # The longest line, with the gaps that took the solver longest of several hundred that were tried.
-"$PROGRAM" --line SSSS.SSSSSSSSSSSS.SSSSSSSSSSSSSSSSSSSSSS.SSSSSSSSS.SSSSSSS.SSSSS > long.svg
+"$PROGRAM" --line "$(cat "$(dirname "$0")/slow_line.txt")" > long.svg
 python3 -c 'import xml.etree.ElementTree as tree; tree.parse("long.svg")'
 
 # A forbidden move leaves an earlier broadcast alone.

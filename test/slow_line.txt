@@ -1,0 +1,1 @@
+SSSS.SSSSSSSSSSSS.SSSSSSSSSSSSSSSSSSSSSS.SSSSSSSSS.SSSSSSS.SSSSS
