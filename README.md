@@ -1,18 +1,49 @@
 # The Night Shift Bows Back
 
-A duel of compulsory politeness between welding robots. This command plays a match, and writes it as
-an animated SVG broadcast, to open in a browser or paste into a web page, with as many others as you
-like. Build it with `stet build`, and then:
+Two teams of welding robots, Amber and Cobalt, fight a duel of compulsory politeness along a line of
+sedans. This command plays a match from your moves or with a solver that plays perfectly, and writes
+it as an animated SVG broadcast. You can also read the match as text, or play it a turn at a time.
 
-    tmp/main --out match.svg                      # the solver plays both teams
-    tmp/main --out match.svg 3-4 8-7 best 10-9    # your moves, and the solver finishes
-    tmp/main --line SSSS.SS.S --report            # your own line, as text with the solver's verdicts
-    tmp/main --play amber --out match.svg         # play against the solver, a turn at a time
+## Making a broadcast
 
-`3-4` means that arm 3 bows to arm 4, and `best` leaves that turn to the solver. A line is up to 64
-slots from its front, with `S` for a sedan and a period for a gap. The longest take about a second.
-Without `--out`, the result is printed. A bad line or move exits with 2, and a failed write with 1.
-If the reader of the printed result leaves early, as `head` does, the command may end quietly with 141.
+Build the command, and let the solver play both teams:
+
+    stet build
+    tmp/main --out match.svg
+
+Open match.svg in a browser, or paste it into a web page, with as many other broadcasts as you like.
+Without `--out`, the result is printed.
+
+You can choose the line and the first moves, and `--report` tells the match as text instead:
+
+    $ tmp/main --line SSS.SS --report 1-2
+    beat  bays   move          score    solver                 owed bows
+       0                       0-0      Amber by 2
+       1  SSS.S  Amber 1-2     1-0      Cobalt by 1
+       2  SS.SS  Cobalt 10-9   1-2      Cobalt by 1            2-3
+       3  S.SS.  Amber 1-2     2-2      Cobalt by 1            3-4 9-8 (arm 3 locks) (arm 9 locks)
+       4  .SS..  Cobalt 6-7    2-4      Cobalt by 1            2-3 4-5 8-7 (arm 2 locks) (arm 8 locks)
+       5  SS...  Amber 1-2     3-4      Cobalt by 1            5-6 7-6 7-8 (arm 5 locks) (arm 7 locks)
+       6  S....  Cobalt 4-3    3-4      Cobalt by 1            6-5 6-7 (arm 4 locks) (arm 6 locks)
+
+    Cobalt wins by 4 welds to 3.
+    Amber's defeat was certain after beat 4.
+
+Each row is one turn, or *beat*, and the score gives Amber's welds first. The solver column is the
+*verdict* after that beat. It names the *favorite*, which wins if both teams play perfectly from
+there, and its *margin*, which is how many welds it wins by. A margin of 0 is shown as "on a
+tie-break". Here Amber could have won by 2, but its first move made Cobalt the favorite. After beat 4,
+not even Cobalt's blunders could have saved it, so that is when the broadcast's caption names it.
+
+A line has up to 64 slots, written from its front with `S` for a sedan and a period for a gap, and it
+needs at least one sedan. The longest take about a second to solve.
+
+The move `1-2` means that arm 1 bows to arm 2, and `best` leaves that turn to the solver, which plays
+for welds and then for arms standing. The teams take the listed moves in turn, but a team with no bow
+to choose waits, and uses none up. When the moves run out, the solver finishes the match.
+
+A bad line, a forbidden move or a move that is left over exits with 2, and a failed write with 1. If
+the reader of the printed result leaves early, as `head` does, the command may end quietly with 141.
 
 ## The game
 
@@ -33,7 +64,8 @@ If the reader of the printed result leaves early, as `head` does, the command ma
 
 With `--play amber`, `--play cobalt` or `--play both`, you play those teams on standard input, after
 any listed moves, and the solver plays any other. The report's rows are printed as they're played,
-and when you have a bow to choose, so is the position:
+and when you have a bow to choose, so is the position. For example,
+`tmp/main --line SSS.SS --play amber 5-6 2-1` stops here:
 
     Beat 3. Amber 1, Cobalt 1.
      1<   3    5    7>   9
@@ -55,10 +87,10 @@ to come follow the bays. Type one of these:
   ends by that signal. A half-typed line is ignored.
 
 Anything else gets a reason on standard error, and changes nothing. The match ends with its result,
-each move that changed the favorite or the margin, and the arguments to replay it. With `--out` it's
-then saved, as a broadcast or with `--report` as a report. If that name is a folder, or its folder
-doesn't exist, you're told before play starts. The line is solved once, before the first position,
-and each answer after that takes about a millisecond.
+its *mistakes*, which are the moves that changed the favorite or the margin, and the arguments to
+replay it. With `--out` it's then saved, as a broadcast or with `--report` as a report. If that name
+is a folder, or its folder doesn't exist, you're told before play starts. The line is solved once,
+before the first position, and each answer after that takes about a millisecond.
 
 ## The library
 
