@@ -121,102 +121,47 @@ lines as it needs the room, so one can play any number of them in under 250 MB.
 
 ## What's proved
 
-The rules:
+`stet prove` proves these for every run that doesn't panic or run out of memory.
 
-- A line is accepted exactly when it's up to 64 slots of `S` and periods, with at least one sedan,
-  and the sedans are just where it says.
-- A team may choose exactly the bows that are described above, and waits only if it has none.
-- Every owed bow happens on the next beat. A standing arm that is bowed to always owes a bow onward,
-  and no other arm does.
-- Each bow over a sedan scores one weld for its own team, and nothing else scores.
-- Only a bow over a gap locks an arm, and it always does. A locked arm stays locked, and never bows.
-- Every match finishes, exactly when no car is left and no bow is owed. Until then there is a legal
-  move, and afterward the winner is the one that the rules above name.
+- **The rules.** A line is accepted exactly when it's valid, and is read as written. The legal moves,
+  owed bows, welds, locks and winner are exactly as "The game" says, and every match finishes.
+- **The solver.** The favorite can force a win and the margin given, and not one weld more. A defeat
+  is called certain exactly when no sequence of legal moves avoids it. Best moves are exactly those
+  that no move beats against perfect play. Each of the solver's three searches forgets nothing while it
+  stays on a line, and holds at most 100,000 positions from other lines.
+- **The record** that the picture and the report are made from. It's one legal match on the given
+  line, by the listed moves and then best ones. Its verdicts and bows are exact, and each owed bow is
+  traced to the chosen one that began it. It picks the loser for the caption, on just the beat when
+  its defeat becomes certain.
+- **Refusals.** Moves that can be read are refused exactly when one is forbidden or left over, by the
+  number of the first such move. No file is then written, and `--play` doesn't start.
+- **A match played in person.** It stops exactly when the person has a bow to choose that wasn't
+  listed, and the solver's own moves are best ones. A typed move is played next if it's legal, and is
+  otherwise refused. Undo restores everything, and a hint or a refused line changes nothing. Hints and
+  mistakes are complete and exact. Listing the bows that weren't undone reproduces the position or
+  the match.
+- **Resigning.** It's refused exactly when the team can force a win. Otherwise the earlier beats stay,
+  best moves finish the match, and that team loses.
 
-The solver:
-
-- Its favorite can force a win, and the opponent can't. The favorite can force the margin that is
-  given, and not one weld more.
-- It calls a team doomed exactly when no sequence of legal moves lets it win.
-- Its best moves are exactly those that no legal move beats against perfect play, by welds and then
-  by arms standing. None of them gives away a win or a margin that could have been forced.
-- Each of its three searches holds at most 100,000 positions besides those on the latest line that it
-  had to work on, and forgets nothing while it stays on that line. How many megabytes that comes to is
-  only tested.
-
-The record of a match, which the picture and the report are made from:
-
-- It starts from the given line, with no score, no lock and no debt. Each beat follows from the one
-  before by a legal move, and the last one ends the match.
-- The listed moves are played in order, one for each turn with a bow to choose. Every other choice
-  is a best move of the solver's.
-- A list of moves is refused exactly when one is forbidden on its turn or is left over at the end,
-  and the refusal has the number of the first such move.
-- The command accepts every other list that it can read, on any line that the rules accept. After a
-  refusal, no file is written and `--play` doesn't start.
-- A beat lists each bow that was made, once, and no other. Each recorded verdict is exact in its
-  favorite, its margin and who is doomed.
-- Each owed bow is traced back to the chosen bow that began its chain, and each bow between them was
-  made.
-- There is always a team to name in the caption, and it's the one that loses. It can't win from the
-  beat that is picked for the caption, and before that beat either team could.
-
-A match played in person. These rules are proved of the code that keeps the match and gives advice.
-That `--play` hands it the right teams, moves and position, and obeys its answers, is only tested.
-
-- Play stops for the person exactly when their team has a bow to choose and the listed moves are used
-  up. The solver makes every other choice, with a best move.
-- The person's move is refused exactly when the rules forbid it. Otherwise it's the next beat's move,
-  and the earlier beats stay as they were.
-- Taking a move back restores everything as it was before that move. A hint or a refused line
-  changes nothing.
-- Resigning is refused exactly when the team on turn can force a win. Otherwise the earlier beats stay
-  as they were, best moves finish the match, and that team loses and is the one picked for the caption.
-- There is one hint for each legal move, its verdict is exact, and the marked one is what `best`
-  would play.
-- The mistakes are exactly the beats that changed the favorite or the margin, in order, each with the
-  solver's move and both exact verdicts. A wait or the solver's own move is never one of them.
-- A match can be resumed or replayed. Listing the bows that were chosen, without any that were undone,
-  plays the same beats and stops at the same turn. If the match is over, it gives the same record.
-
-No proof covers the printed text or the picture. The proofs are about runs that don't panic or run out
-of memory, and say nothing about how long the solver takes.
+The last two are proved of the code that keeps the match and gives advice. That `--play` hands it the
+right teams, moves and position, and obeys its answers, is only tested.
 
 ## What's only tested
 
-- Reading a move such as `3-4`, the reason that a refusal gives, the exit codes, and that the record
-  is what gets drawn or reported.
-- That no file is written if the person leaves before the match ends, and the early check of `--out`.
-- That a resumed match is saved as it was first asked for, under random names full of shell syntax.
-- Signals. The output is compared with the model's at random positions, and test/signals.py sends real
-  ones, also on a terminal and when the output is closed or stuck.
-- The report. Each row is compared with the record, over blundering matches of up to 64 slots.
-- The dialog of `--play`: that each typed line does what it says, and the text of the position, the
-  hints, the notices of defeat and resignation, the mistakes and the arguments. All of its output is
-  compared with a plain model, over random moves, hints, undos, resignations and forbidden moves on up
-  to 64 slots, and the printed arguments are run again. test/dialog.py plays 64 slots through pipes and
-  on a terminal, times the answers, and checks that nothing is read after a resignation.
-- The picture. A small viewer in the tests works out what is on the screen at eight moments of each
-  beat, for the solver's play and for blundering matches of up to 64 slots. The tests compare that
-  with the record: each sedan's slot, each arm's pose and paint, the arm that each spark, warning and
-  arrow is at, the weld marks, all of the score bar, the commentary, the caption and the camera.
-- That the picture can be seen. The viewer doesn't paint, so test/paint.py has Chromium paint four
-  moments of the default match, and looks for the title, sedans, arms, sparks, warning, arrows, score
-  bar, seats and captions in the pixels. It is skipped where there is no Chromium. It wouldn't notice
-  a small change inside a piece of art, and no other browser has been tried.
-- That a broadcast plays in a page as it does alone. The viewer follows each of its references, and
-  test/paint.py compares its pixels after another match, a hidden one and a copy of itself.
-- That another project can add the library and play a match.
-- The solver's memory. test/memory.py measures about 75 MB over dozens of 64-slot lines, and 165 MB
-  for the worst case that was found, and times more matches on the latest line.
+`stet test --scripts` runs these. No proof covers the printed text, the picture or the speed.
 
-The rules are also compared with a separate plain model over whole matches, in case a claim misreads
-them.
+- **The command.** The tests in src/command/ have a file for each feature. They cover reading moves,
+  reasons, exit codes, saving, resuming and signals. They also check that the record is what gets drawn
+  or reported, and that leaving early writes no file.
+- **The text.** Over random matches of up to 64 slots, the report is compared with the record, and all
+  that `--play` prints with a plain model. Another model checks the rules, in case a claim misreads them.
+- **The picture.** A small viewer compares the screen with the record at eight moments of each beat,
+  and checks broadcasts that share a page. Chromium, if it's installed, paints a few moments to show
+  that they can be seen. A small change to the art would be missed, and no other browser was tried.
+- **The built program and the library.** The scripts in test/ try the longest line, real terminals,
+  shells and signals, and a project that adds the library. One solver takes about 75 MB over dozens of
+  long lines, and 165 MB in the worst case that was found.
 
-## What's checked at run time
-
-A caller of the library that asks for the welds or the outcome of a forbidden move, or for the age of
-a bow that wasn't made, gets a panic. `Game.play` refuses a forbidden move with its reason.
-
-Each animation's keyframes are in order and end within the broadcast. Otherwise the command panics
-before it writes anything.
+Two things are checked on every call, and panic if they fail. A caller of the library can't ask for the
+welds or outcome of a forbidden move, or the age of a bow that wasn't made, though `Game.play` refuses
+such a move with its reason. And each animation's keyframes are in order and end within the broadcast.
